@@ -1,0 +1,26 @@
+// The score sheet, which is all that a real committee would see. Every correction is a function of
+// a Sheet, and a Sheet has no merit or harshness in it.
+import ./people { Candidate, Reviewer, candidate_count, candidates, reviewer_count }
+
+pub type Score = Int where 0 <= it <= 100
+
+// There's a row for each file, with a place in it for each reviewer.
+pub data Sheet { rows: List<List<Score?>> }
+  where rows.size == candidate_count and rows.all(row => row.size == reviewer_count)
+
+// Returns none if the reviewer didn't read the file.
+pub fn Sheet.score(self, reviewer: Reviewer, file: Candidate) -> Score? {
+  @rows[file][Int(reviewer)]
+}
+
+pub fn Sheet.has_scored(self, reviewer: Reviewer, file: Candidate) -> Bool {
+  @score(reviewer, file) is not none
+}
+
+pub fn Sheet.scores_by(self, reviewer: Reviewer) -> List<Score> {
+  candidates().filter_map(file => @score(reviewer, file))
+}
+
+pub fn Sheet.scores_for(self, file: Candidate) -> List<Score> {
+  Reviewer.all.filter_map(reviewer => @score(reviewer, file))
+}
