@@ -1,0 +1,80 @@
+// Which reviewers are joined by a chain of shared files.
+import ./people { Candidate, Reviewer, candidate_count, candidates, reviewer_count }
+import ./sheet { Sheet }
+
+pub fn shared_files(sheet: Sheet, a: Reviewer, b: Reviewer) -> List<Candidate> {
+  candidates().filter(file => sheet.has_scored(a, file) and sheet.has_scored(b, file))
+}
+
+// Each reviewer in a chain has scored a file that the one before them has scored too.
+pub spec fn is_chain(sheet: Sheet, chain: [Reviewer], from: Reviewer, to: Reviewer) -> Bool {
+  chain.first() == from and chain.last() == to and every at in 1..chain.size {
+    any file: Candidate {
+      sheet.has_scored(chain[at - 1], file) and sheet.has_scored(chain[at], file)
+    }
+  }
+}
+
+fn share_a_file(sheet: Sheet, a: Reviewer, b: Reviewer) -> Bool {
+  claim result == any file: Candidate { sheet.has_scored(a, file) and sheet.has_scored(b, file) }
+
+  sheet.rows.any(row => row[Int(a)] is not none and row[Int(b)] is not none)
+}
+
+spec fn is_within_one_step(sheet: Sheet, a: Reviewer, b: Reviewer) -> Bool {
+  a == b or share_a_file(sheet, a, b)
+}
+
+// Returns a shortest chain. Among four reviewers, none needs more than two people in between.
+pub fn find_chain(sheet: Sheet, from: Reviewer, to: Reviewer) -> List<Reviewer>? {
+  claim if result is some(chain) { is_chain(sheet, chain, from, to) }
+  claim (result is not none) == any first: Reviewer {
+    any second: Reviewer {
+      is_within_one_step(sheet, from, first)
+        and is_within_one_step(sheet, first, second)
+        and is_within_one_step(sheet, second, to)
+    }
+  }
+
+  if from == to { return [from] }
+  if share_a_file(sheet, from, to) { return [from, to] }
+  for via in Reviewer.all {
+    if share_a_file(sheet, from, via) and share_a_file(sheet, via, to) { return [from, via, to] }
+  }
+
+  for first in Reviewer.all {
+    if not share_a_file(sheet, from, first) { continue }
+    for second in Reviewer.all {
+      if share_a_file(sheet, first, second) and share_a_file(sheet, second, to) {
+        return [from, first, second, to]
+      }
+    }
+  }
+
+  none
+}
+
+pub fn are_linked(sheet: Sheet, a: Reviewer, b: Reviewer) -> Bool {
+  find_chain(sheet, a, b) is not none
+}
+
+// No chain is overlooked, however long it is.
+pub proof fn any_chain_links(sheet: Sheet, chain: [Reviewer], from: Reviewer, to: Reviewer) {
+  require is_chain(sheet, chain, from, to)
+  claim are_linked(sheet, from, to)
+
+  if chain.size > 1 {
+    any_chain_links(sheet, chain[..chain.size - 1], from, chain[chain.size - 2])
+  }
+}
+
+// The reviewers who have read anything, in groups that have no chain between them.
+pub fn groups(sheet: Sheet) -> List<List<Reviewer>> {
+  var found = List<List<Reviewer>>()
+  for reviewer in Reviewer.all {
+    if sheet.scores_by(reviewer).is_empty() or found.any(group => group.has(reviewer)) { continue }
+    found.push(Reviewer.all.filter(other => are_linked(sheet, reviewer, other)))
+  }
+
+  found
+}
