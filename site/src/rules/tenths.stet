@@ -1,0 +1,19 @@
+// Averages and estimates are kept in whole tenths of a point, so that files are ranked by exactly
+// the numbers that the page shows.
+pub type Tenths = Int
+
+// Divides to the nearest whole number. A half goes away from zero, so signs are treated alike.
+pub fn divide_rounded(total: Int, count: Int) -> Int {
+  require count > 0
+  claim 2 * (result * count - total).abs() <= count
+
+  (2 * total + if total < 0 { -count } else { count }) / (2 * count)
+}
+
+// Returns none if there are no numbers.
+pub fn mean(numbers: [Tenths]) -> Tenths? {
+  if numbers.is_empty() { none } else { divide_rounded(numbers.sum(), numbers.size) }
+}
+
+expect [14, 15, -14, -15].map(total => divide_rounded(total, 10)) == [1, 2, -1, -2]
+expect mean([10, 10, 20]) == 13 and mean([]) is none
