@@ -40,6 +40,10 @@ fn Comparisons.new(sheet: Sheet) -> Comparisons {
 
 fn Comparisons.between(self, a: Reviewer, b: Reviewer) -> Evidence { @pairs[Int(a)][Int(b)] }
 
+fn Comparisons.weight_of(self, reviewer: Reviewer) -> Int {
+  @pairs[Int(reviewer)].sum(evidence => evidence.weight)
+}
+
 // Adds to the direct evidence what two steps through a go-between say. It's all multiplied by the
 // go-between's whole weight, which saves dividing by that.
 fn Evidence.with_detour(self, first: Evidence, second: Evidence, via_weight: Int) -> Evidence {
@@ -51,7 +55,7 @@ fn Evidence.with_detour(self, first: Evidence, second: Evidence, via_weight: Int
 
 // Takes a reviewer out, and keeps what their shared files say about the others.
 fn Comparisons.without(self, via: Reviewer) -> Comparisons {
-  via_weight = @pairs[Int(via)].sum(evidence => evidence.weight)
+  via_weight = @weight_of(via)
   if via_weight == 0 { return self }
   Comparisons {
     pairs: Reviewer.all.map(a => Reviewer.all.map(b => @bypass(a, via, b, via_weight))),
@@ -78,4 +82,88 @@ pub fn harshness_gap(sheet: Sheet, a: Reviewer, b: Reviewer) -> Tenths? {
   (c, d) = other_two(a, b)
   evidence = Comparisons(sheet).without(c).without(d).between(a, b)
   divide_rounded(10 * evidence.total, evidence.weight)
+}
+
+// Harshness is the only reason why two readers of this file differ.
+pub spec fn is_explained(row: [Score?], harshness: [Int]) -> Bool {
+  row.size == reviewer_count and harshness.size == reviewer_count and every a: Reviewer {
+    every b: Reviewer {
+      if (row[Int(a)], row[Int(b)]) is (some(first), some(second)) {
+        second - first == true_gap(harshness, a, b)
+      }
+    }
+  }
+}
+
+pub spec fn true_gap(harshness: [Int], a: Reviewer, b: Reviewer) -> Int {
+  require harshness.size == reviewer_count
+
+  harshness[Int(a)] - harshness[Int(b)]
+}
+
+spec fn Evidence.says(self, gap: Int) -> Bool { @total == @weight * gap }
+
+spec fn Comparisons.agree_with(self, harshness: [Int]) -> Bool {
+  harshness.size == reviewer_count and every a: Reviewer {
+    every b: Reviewer { @between(a, b).says(true_gap(harshness, a, b)) }
+  }
+}
+
+proof fn files_agree(rows: [List<Score?>], harshness: [Int], a: Reviewer, b: Reviewer) {
+  require harshness.size == reviewer_count and every row in rows { is_explained(row, harshness) }
+  claim rows.sum(row => file_evidence(row, a, b).total)
+    == rows.sum(row => file_evidence(row, a, b).weight) * true_gap(harshness, a, b)
+
+  if not rows.is_empty() { files_agree(rows[..rows.size - 1], harshness, a, b) }
+}
+
+proof fn detour_agrees(
+  direct: Evidence,
+  first: Evidence,
+  second: Evidence,
+  via_weight: Int,
+  first_gap: Int,
+  second_gap: Int,
+) {
+  require first.says(first_gap) and second.says(second_gap) and direct.says(first_gap + second_gap)
+  claim direct.with_detour(first, second, via_weight).says(first_gap + second_gap)
+}
+
+proof fn rest_agree(all: Comparisons, harshness: [Int], via: Reviewer) {
+  require all.agree_with(harshness)
+  claim all.without(via).agree_with(harshness)
+
+  rest = all.without(via)
+  via_weight = all.weight_of(via)
+  prove every a: Reviewer {
+    every b: Reviewer { rest.between(a, b).says(true_gap(harshness, a, b)) }
+  } by {
+    detour_agrees(
+      all.between(a, b),
+      all.between(a, via),
+      all.between(via, b),
+      via_weight,
+      true_gap(harshness, a, via),
+      true_gap(harshness, via, b),
+    )
+  }
+}
+
+// If reviewers differ only in harshness, any estimate is exactly right, whoever has the best files.
+pub proof fn gap_is_exact(sheet: Sheet, harshness: [Int], a: Reviewer, b: Reviewer) {
+  require harshness.size == reviewer_count
+  require every row in sheet.rows { is_explained(row, harshness) }
+  claim if harshness_gap(sheet, a, b) is some(gap) { gap == 10 * true_gap(harshness, a, b) }
+
+  if a != b {
+    (c, d) = other_two(a, b)
+    prove every x: Reviewer {
+      every y: Reviewer { direct_evidence(sheet, x, y).says(true_gap(harshness, x, y)) }
+    } by {
+      files_agree(sheet.rows, harshness, x, y)
+    }
+
+    rest_agree(Comparisons(sheet), harshness, c)
+    rest_agree(Comparisons(sheet).without(c), harshness, d)
+  }
 }

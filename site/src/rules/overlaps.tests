@@ -14,6 +14,11 @@ test "files that disagree are averaged" {
   expect harshness_gap(sheet, :stone, :marsh) == 75
 }
 
+test "the fullest sheet, with the widest gaps, doesn't overflow" {
+  sheet = Sheet { rows: [[0, 100, 0, 100]; 24] }
+  expect harshness_gap(sheet, :stone, :vale) == 1000
+}
+
 test "every pattern of sharing gives the true gap, or none" {
   pattern = each(0..64)
   harshness = [9, -4, 0, 13]
