@@ -72,7 +72,7 @@ pub proof fn any_chain_links(sheet: Sheet, chain: [Reviewer], from: Reviewer, to
 pub fn groups(sheet: Sheet) -> List<List<Reviewer>> {
   var found = List<List<Reviewer>>()
   for reviewer in Reviewer.all {
-    if sheet.scores_by(reviewer).is_empty() or found.any(group => group.has(reviewer)) { continue }
+    if sheet.is_idle(reviewer) or found.any(group => group.has(reviewer)) { continue }
     found.push(Reviewer.all.filter(other => are_linked(sheet, reviewer, other)))
   }
 

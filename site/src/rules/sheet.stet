@@ -24,3 +24,9 @@ pub fn Sheet.scores_by(self, reviewer: Reviewer) -> List<Score> {
 pub fn Sheet.scores_for(self, file: Candidate) -> List<Score> {
   Reviewer.all.filter_map(reviewer => @score(reviewer, file))
 }
+
+pub fn Sheet.is_idle(self, reviewer: Reviewer) -> Bool {
+  claim result == every file: Candidate { not @has_scored(reviewer, file) }
+
+  @rows.all(row => row[Int(reviewer)] is none)
+}

@@ -1,0 +1,49 @@
+// What the committee decides, and how that compares with the truth.
+import ./people { Candidate, shortlist_size }
+import ./ranking { Method, Standing, corrections, rank }
+import ./search { Search }
+import ./tenths { Tenths }
+
+// `added` has the correction to each reviewer's scores.
+pub data Outcome { added: List<Tenths>, standings: List<Standing> }
+
+// Returns none if the method refuses.
+pub fn decide(search: Search, method: Method) -> Outcome? {
+  claim (result is none) == (corrections(search.sheet(), method) is none)
+
+  sheet = search.sheet()
+  added = try corrections(sheet, method)
+  Outcome { standings: rank(sheet, added), added }
+}
+
+// Searches that look the same are decided the same way, whatever the truth behind each one is.
+pub proof fn only_scores_count(one: Search, other: Search, method: Method) {
+  require one.sheet() == other.sheet()
+  claim decide(one, method) == decide(other, method)
+}
+
+pub fn Outcome.shortlist(self) -> [Standing] { @standings[..shortlist_size] }
+
+pub fn Outcome.is_shortlisted(self, file: Candidate) -> Bool {
+  @shortlist().any(standing => standing.file == file)
+}
+
+// Places count from 1.
+pub fn Outcome.place_of(self, file: Candidate) -> Int {
+  1 + (@standings.find_where(standing => standing.file == file) else panic("every file is ranked"))
+}
+
+pub fn Outcome.score_of(self, file: Candidate) -> Tenths { @standings[@place_of(file) - 1].score }
+
+// The deserving candidates who were left off, with the best first.
+pub fn Outcome.missed(self, search: Search) -> List<Candidate> {
+  search.deserving().filter(file => not @is_shortlisted(file))
+}
+
+// The candidates who tied for the last place, and lost it to the alphabet.
+pub fn Outcome.lost_the_tie(self) -> List<Candidate> {
+  last_score = @standings[shortlist_size - 1].score
+  @standings[shortlist_size..]
+    .filter(standing => standing.score == last_score)
+    .map(standing => standing.file)
+}
