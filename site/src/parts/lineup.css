@@ -1,0 +1,15 @@
+.lineup { display: flex; gap: 5px; margin: 0; padding: 1.3rem 0 0; list-style: none; font-size: 0.76rem; }
+li { display: flex; flex: 1; flex-direction: column-reverse; gap: 0.3rem; min-width: 0; margin: 0; text-align: center; }
+.track { display: flex; flex-direction: column-reverse; height: 11rem; }
+.bar { flex: none; border-radius: 3px; background: var(--rule); transition: flex-basis 0.4s; }
+.amount { flex: none; color: var(--soft-ink); }
+.deserving { font-weight: 700; }
+.deserving .bar { background: var(--gold); }
+.deserving .amount { color: var(--ink); }
+
+@media (width < 52rem) {
+  .lineup { flex-direction: column; gap: 2px; padding: 0 2.5rem 0 0; line-height: 1.25; }
+  li { flex-direction: row; gap: 0.5rem; }
+  .name { width: 2.6rem; text-align: right; }
+  .track { flex: 1; flex-direction: row; gap: 0.3rem; height: auto; }
+}
