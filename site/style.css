@@ -63,7 +63,39 @@ figure h3 {
 figure p { margin: 0; }
 figcaption { color: var(--soft-ink); font-size: 0.86rem; }
 
+.with-shortlist { display: grid; grid-template-columns: minmax(0, 1fr) 15rem; gap: 1rem 2rem; }
+
+/* A candidate's name, which is gold if they're one of the best six. */
+.tag {
+  padding: 0 0.35em;
+  border: 1.5px solid var(--reviewer, var(--rule));
+  border-radius: 1em;
+  background: var(--sheet);
+  font-size: 0.74rem;
+  line-height: 1.45;
+  text-align: center;
+  white-space: nowrap;
+}
+.tag.deserving {
+  border-color: var(--reviewer, var(--gold));
+  background: var(--gold);
+  color: var(--on-gold);
+  font-weight: 700;
+}
+.tag.plotted {
+  position: absolute;
+  min-width: 1.25rem;
+  translate: -50% -50%;
+  transition: left 0.3s, top 0.3s;
+  cursor: default;
+}
+
+@media (width < 64rem) {
+  .tag .rest { display: none; }
+}
+
 @media (width < 52rem) {
+  .with-shortlist { grid-template-columns: minmax(0, 1fr); }
   .prose { font-size: 1.14rem; }
   .prose h2 { margin-top: 3.5rem; font-size: 1.75rem; }
   figure { margin-inline: -0.5rem; padding: 1rem 0.75rem; }

@@ -1,4 +1,6 @@
 import site
+import widgets/tooltips { Tooltips }
+import ./sections/harshness { Harshness }
 import ./sections/merit { Merit }
 
 const config = site.Config { base: "./" }
@@ -7,5 +9,7 @@ view Page() {
   <main>
     <h1>"The Luck of the Reader"</h1>
     <Merit/>
+    <Harshness/>
+    <Tooltips/>
   </main>
 }

@@ -27,7 +27,7 @@ pub view Merit() {
         label="Each candidate’s merit"
       />
       <figcaption>
-        "The best six are gold, here and in every figure below. You can see who they are. The "
+        "The best six are gold, here and in the figures below. You can see who they are. The "
         "committee can’t."
       </figcaption>
     </figure>

@@ -1,0 +1,33 @@
+import ../rules/people { Reviewer }
+import ../rules/search { Harshness, max_harshness }
+import ./words { temper }
+
+// `reading` says in words what the slider is set to.
+pub view Slider(label: Str, reading: Str, low: Int, high: Int, at: Int, on.slide: Int) {
+  <div class="slider">
+    <div class="words"><b>{label}</b>" "<span>{reading}</span></div>
+    <input
+      type="range"
+      aria-label={label}
+      aria-valuetext={reading}
+      min={low}
+      max={high}
+      value={at}
+      on.input={on.slide(value)}
+    />
+  </div>
+}
+
+// Harsh is on the left, so that scores move the same way as the thumb does.
+pub view HarshnessSlider(reviewer: Reviewer, harshness: Harshness, on.slide: Harshness) {
+  <div class="by-{reviewer.name}">
+    <Slider
+      label={reviewer.label}
+      reading={temper(harshness)}
+      low={-max_harshness}
+      high={max_harshness}
+      at={-harshness}
+      on.slide={on.slide(-value)}
+    />
+  </div>
+}

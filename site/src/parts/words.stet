@@ -1,0 +1,30 @@
+// How the page puts numbers and lists into words.
+import ../rules/people { Candidate, name_of }
+import ../rules/tenths { Tenths }
+
+pub fn points(tenths: Tenths) -> Text {
+  sign = if tenths < 0 { "−" } else { "" }
+  fraction = tenths.abs() % 10
+  whole = "{sign}{tenths.abs() / 10}"
+  if fraction == 0 { whole } else { "{whole}.{fraction}" }
+}
+
+pub fn signed_points(tenths: Tenths) -> Text {
+  if tenths < 0 { points(tenths) } else { "+{points(tenths)}" }
+}
+
+pub fn temper(harshness: Int) -> Text {
+  if harshness == 0 { return "fair" }
+  if harshness > 0 { "harsh by {harshness}" } else { "generous by {-harshness}" }
+}
+
+pub fn listed(items: [Str]) -> Text {
+  if items.size < 2 { return items.join("") }
+  items[..items.size - 1].join(", ") + " and " + items[items.size - 1]
+}
+
+pub fn names(files: [Candidate]) -> Text { listed(files.map(name_of)) }
+
+expect [540, 468, -5, 0].map(points).join(" ") == "54 46.8 −0.5 0"
+expect [72, -160].map(signed_points).join(" ") == "+7.2 −16"
+expect names([]) == "" and names([0]) == "Ada" and names([0, 1, 2]) == "Ada, Bao and Cleo"
