@@ -63,6 +63,15 @@ figure h3 {
 figure p { margin: 0; }
 figcaption { color: var(--soft-ink); font-size: 0.86rem; }
 
+.controls {
+  display: flex;
+  flex-wrap: wrap;
+  align-items: center;
+  gap: 0.7rem 2rem;
+  padding-bottom: 1rem;
+  border-bottom: 1px solid var(--rule);
+}
+.controls > :is(.slider, :has(.slider)) { flex: 1 1 11rem; }
 .with-shortlist { display: grid; grid-template-columns: minmax(0, 1fr) 15rem; gap: 1rem 2rem; }
 
 /* A candidate's name, which is gold if they're one of the best six. */

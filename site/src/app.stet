@@ -1,6 +1,7 @@
 import site
 import widgets/tooltips { Tooltips }
 import ./sections/harshness { Harshness }
+import ./sections/leveling { Leveling }
 import ./sections/merit { Merit }
 
 const config = site.Config { base: "./" }
@@ -10,6 +11,7 @@ view Page() {
     <h1>"The Luck of the Reader"</h1>
     <Merit/>
     <Harshness/>
+    <Leveling/>
     <Tooltips/>
   </main>
 }
