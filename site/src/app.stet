@@ -1,5 +1,6 @@
 import site
 import widgets/tooltips { Tooltips }
+import ./sections/guessing { Guessing }
 import ./sections/harshness { Harshness }
 import ./sections/leveling { Leveling }
 import ./sections/merit { Merit }
@@ -12,6 +13,7 @@ view Page() {
     <Merit/>
     <Harshness/>
     <Leveling/>
+    <Guessing/>
     <Tooltips/>
   </main>
 }

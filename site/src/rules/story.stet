@@ -45,3 +45,6 @@ pub fn strong_pile(harshness: [Harshness; reviewer_count], stars: Stars) -> Sear
   for trade in 0..stars - fewest_stars { search.assignment.swap(wanted[trade], offered[trade]) }
   search
 }
+
+// Stone is the harshest reviewer and has the strongest pile, so her average looks ordinary.
+pub fn hidden_harshness() -> Search { strong_pile(habits, 4) }
