@@ -4,12 +4,13 @@ import ./sections/guessing { Guessing }
 import ./sections/harshness { Harshness }
 import ./sections/leveling { Leveling }
 import ./sections/merit { Merit }
+import ./sections/opening { Opening }
 
 const config = site.Config { base: "./" }
 
 view Page() {
   <main>
-    <h1>"The Luck of the Reader"</h1>
+    <Opening/>
     <Merit/>
     <Harshness/>
     <Leveling/>

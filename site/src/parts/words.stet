@@ -18,6 +18,16 @@ pub fn temper(harshness: Int) -> Text {
   if harshness > 0 { "harsh by {harshness}" } else { "generous by {-harshness}" }
 }
 
+pub fn ordinal(place: Int) -> Text {
+  if 11 <= place % 100 <= 13 { return "{place}th" }
+  match place % 10 {
+    1 => "{place}st"
+    2 => "{place}nd"
+    3 => "{place}rd"
+    else => "{place}th"
+  }
+}
+
 pub fn listed(items: [Str]) -> Text {
   if items.size < 2 { return items.join("") }
   items[..items.size - 1].join(", ") + " and " + items[items.size - 1]
@@ -28,3 +38,4 @@ pub fn names(files: [Candidate]) -> Text { listed(files.map(name_of)) }
 expect [540, 468, -5, 0].map(points).join(" ") == "54 46.8 −0.5 0"
 expect [72, -160].map(signed_points).join(" ") == "+7.2 −16"
 expect names([]) == "" and names([0]) == "Ada" and names([0, 1, 2]) == "Ada, Bao and Cleo"
+expect [1, 2, 3, 4, 11, 13, 22].map(ordinal).join(" ") == "1st 2nd 3rd 4th 11th 13th 22nd"
