@@ -3,27 +3,26 @@ figure { --verdict: var(--ink); }
 .objects { --verdict: var(--bad); }
 .answer { color: var(--verdict); font: 1.35rem/1.3 var(--font-serif); text-align: center; }
 
-.rulers { position: relative; display: grid; grid-template-rows: 5.5rem 5.5rem; gap: 2.6rem; }
-svg { position: absolute; top: 5.5rem; width: 100%; height: 2.6rem; }
+.rulers { position: relative; display: grid; grid-template-rows: 6.4rem 6.4rem; gap: 2.6rem; }
+svg { position: absolute; top: 6.4rem; width: 100%; height: 2.6rem; }
 path { fill: none; stroke: var(--verdict); stroke-width: 3; vector-effect: non-scaling-stroke; transition: d 0.3s; }
 
 .ruler { position: relative; }
 .wood {
   position: absolute;
   bottom: 0;
-  padding-right: 15%;
   border-radius: 3px;
   background: color-mix(in srgb, var(--reviewer) 18%, transparent);
   line-height: 1.6rem;
   text-align: center;
   transition: left 0.3s, right 0.3s;
 }
-.mark { position: absolute; bottom: 0; width: 1.5px; height: 2.8rem; background: var(--reviewer); translate: -50%; transition: left 0.3s; }
-.mark.far { height: 4.4rem; }
+.mark { position: absolute; bottom: 0; width: 2px; background: var(--reviewer); translate: -50%; transition: left 0.3s; }
 .mark.shared { --reviewer: var(--verdict); width: 3px; }
 .tag { position: absolute; top: 0; left: 50%; translate: -50% -50%; }
 .shared .tag { background: var(--verdict); color: var(--sheet); font-weight: 700; }
 
 /* The lower ruler is the upper one's mirror image. */
 .by-marsh :is(.wood, .mark) { top: 0; bottom: auto; }
+.by-marsh .wood { padding-right: 15%; }
 .by-marsh .tag { top: 100%; }
