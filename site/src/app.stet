@@ -5,6 +5,7 @@ import ./sections/harshness { Harshness }
 import ./sections/leveling { Leveling }
 import ./sections/merit { Merit }
 import ./sections/opening { Opening }
+import ./sections/sharing { Sharing }
 
 const config = site.Config { base: "./" }
 
@@ -15,6 +16,7 @@ view Page() {
     <Harshness/>
     <Leveling/>
     <Guessing/>
+    <Sharing/>
     <Tooltips/>
   </main>
 }

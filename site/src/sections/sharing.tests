@@ -1,0 +1,57 @@
+import test_tabs { css, open_tab }
+import ../desk/steps { card, choose, pile, shown }
+
+with test_tabs
+
+test "there's no shortlist until a chain joins everyone, and then it's the right one" {
+  tab = open_tab("/")
+  expect shown(tab, ".no-shortlist li") == "Stone, Marsh, Brook, Vale"
+  choose(tab, "stone", "Ada", "Share with Marsh")
+  expect shown(tab, ".notice") == "Marsh gives Ada 57, where Stone gave 38."
+  expect tab.name_of(card("marsh", "Ada")) == "Ada, 57 from Marsh, shared with Stone"
+  choose(tab, "brook", "Cleo", "Share with Vale")
+  expect shown(tab, ".no-shortlist li") == "Stone Marsh, Brook Vale"
+  expect shown(tab, ".correction") == "uncorrected, uncorrected, uncorrected, uncorrected"
+  choose(tab, "marsh", "Bao", "Share with Brook")
+  expect shown(tab, ".shortlist li")
+    == "Femi Stone 75, Uma Stone 73, Kofi Stone 71, Ines Stone 69, Priya Vale 67, Sami Brook 65"
+  expect shown(tab, ".correction") == "+12 each, −7 each, +5 each, −10 each"
+  expect shown(tab, ".workload") == "27 readings"
+  choose(tab, "marsh", "Bao", "Take it off this pile")
+  expect shown(tab, ".tally") == "No fair answer"
+}
+
+test "neither raw scores nor leveling finds the right six" {
+  tab = open_tab("/")
+  tab.click(css("#desk button", text: "Raw scores"))
+  expect shown(tab, ".shortlist .tag") == "Priya, Dev, Nia, Xavi, Bao, Femi"
+  tab.click(css("#desk button", text: "Level the averages"))
+  expect shown(tab, ".shortlist .tag") == "Sami, Nia, Priya, Gita, Bao, Dev"
+}
+
+test "the menu won't give anyone a file twice, or leave one unread" {
+  tab = open_tab("/")
+  tab.click(card("stone", "Ada"))
+  expect tab.is_disabled("Take it off this pile")
+  tab.click("Share with Vale")
+  tab.press_in(card("stone", "Ada"), "enter")
+  expect tab.is_disabled("Share with Vale") and tab.is_disabled("Move to Vale")
+  expect tab.is_enabled("Move to Brook") and tab.is_enabled("Take it off this pile")
+}
+
+test "a pile can be emptied, and a reset can be undone" {
+  tab = open_tab("/")
+  expect tab.is_disabled("Undo") and tab.is_disabled("Reset the piles")
+  for name in ["Ada", "Femi", "Ines", "Kofi", "Milo", "Uma"] {
+    choose(tab, "stone", name, "Move to Vale")
+  }
+
+  expect shown(tab, ".notice") == "Uma’s file moves from Stone to Vale. Its merit is still 73."
+  expect tab.is_visible("Nothing to read")
+    and shown(tab, ".no-shortlist li") == "Marsh, Brook, Vale"
+  tab.click("Reset the piles")
+  expect pile(tab, "stone") == "Ada 38, Femi 63, Ines 57, Kofi 59, Milo 46, Uma 61"
+  tab.click("Undo")
+  tab.click("Undo")
+  expect pile(tab, "stone") == "Uma 61"
+}
