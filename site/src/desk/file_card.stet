@@ -5,7 +5,7 @@ import ../rules/people { Reviewer, name_of }
 import ./desk
 
 // A file in a pile. It opens a menu of all that can be done with it.
-pub view FileCard(reading: Reading) {
+pub view FileCard(reading: Reading, on.grab: EventHandle) {
   live name = name_of(reading.file)
   live score = desk.search.score(reading.reviewer, reading.file)
   live others = Reviewer.all.filter(reviewer => reviewer != reading.reviewer)
@@ -19,6 +19,7 @@ pub view FileCard(reading: Reading) {
 
   <Menu
     class="file"
+    on.pointerdown={on.grab(event.handle)}
     class.shared={not @other_readers.is_empty()}
     class.deserving={desk.search.deserving().has(reading.file)}
     aria-label="{@name}, {@score} from {reading.reviewer.label}{@sharing}"

@@ -1,6 +1,6 @@
 import icons { Icon }
 import ../desk/desk
-import ../desk/piles { Piles }
+import ../desk/piles { Gesture, Piles }
 import ../parts/method_picker { MethodPicker }
 import ../parts/shortlist { Shortlist }
 import ../rules/chains { groups }
@@ -37,12 +37,20 @@ pub view Sharing() {
 }
 
 view Figure() {
+  var gesture = Gesture.share
   var method = Method.overlaps
   live outcome = decide(desk.search, @method)
 
   <figure id="desk">
     <div class="controls">
       <div class="row">
+        <div class="segmented" role="group" aria-label="What dragging does">
+          for choice in Gesture.all {
+            <button aria-pressed={@gesture == choice} on.click={@gesture = choice}>
+              {choice.label}
+            </button>
+          }
+        </div>
         <button class="ghost" disabled={not desk.can_undo} on.click={desk.undo()}>
           <Icon name={icons.undo_2}/>"Undo"
         </button>
@@ -54,7 +62,7 @@ view Figure() {
     </div>
     <div class="with-shortlist">
       <div>
-        <Piles added={if @method is :raw { none } else { @outcome?.added }}/>
+        <Piles gesture={@gesture} added={if @method is :raw { none } else { @outcome?.added }}/>
         <div class="news">
           <p class="notice" class.refused={desk.was_refused} role="status">{desk.notice}</p>
           <b class="workload">"{desk.search.assignment.reading_count()} readings"</b>

@@ -47,8 +47,7 @@ test "a pile can be emptied, and a reset can be undone" {
   }
 
   expect shown(tab, ".notice") == "Uma’s file moves from Stone to Vale. Its merit is still 73."
-  expect tab.is_visible("Nothing to read")
-    and shown(tab, ".no-shortlist li") == "Marsh, Brook, Vale"
+  expect tab.is_visible("has no files") and shown(tab, ".no-shortlist li") == "Marsh, Brook, Vale"
   tab.click("Reset the piles")
   expect pile(tab, "stone") == "Ada 38, Femi 63, Ines 57, Kofi 59, Milo 46, Uma 61"
   tab.click("Undo")
