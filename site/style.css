@@ -42,6 +42,7 @@ main { max-width: 70rem; margin: 0 auto; padding: 0 1rem 6rem; }
 .prose .try { padding-left: 1rem; border-left: 3px solid var(--gold); font-style: italic; }
 
 figure {
+  --background: var(--sheet);
   display: grid;
   grid-template-columns: minmax(0, 1fr);
   gap: 1.1rem;

@@ -1,7 +1,8 @@
 // The search that the reader rearranges.
 import extra/undo { History }
 import ../rules/assignment { Assignment, Change, Reading, Refusal }
-import ../rules/people { name_of }
+import ../rules/people { Reviewer, name_of }
+import ../rules/search { Harshness, Taste }
 import ../rules/story
 
 const hint = "Drag a file to another pile, or click it for a menu."
@@ -40,6 +41,17 @@ pub fn rearrange(assignment: Assignment, news: Str) {
   }
 
   announce(news)
+}
+
+// These two clear the notice, since any scores that it quotes are now out of date.
+pub fn set_harshness(reviewer: Reviewer, harshness: Harshness) {
+  @search.harshness[Int(reviewer)] = harshness
+  announce(hint)
+}
+
+pub fn set_taste(taste: Taste) {
+  @search.taste = taste
+  announce(hint)
 }
 
 fn announce(news: Str) {

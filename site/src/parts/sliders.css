@@ -1,4 +1,10 @@
 .words { white-space: nowrap; }
 b { color: var(--reviewer, var(--ink)); }
 span { color: var(--soft-ink); }
-input { display: block; width: 100%; height: 1.75rem; margin: 0; --primary-text: var(--reviewer, var(--ink)); color: var(--primary-text); cursor: ew-resize; }
+input { display: block; width: 100%; height: 1.75rem; margin: 0; background: none; appearance: none; cursor: ew-resize; }
+
+/* The tracks aren't filled from the left, since most of these sliders have their zero in the middle. */
+input::-webkit-slider-runnable-track { background: linear-gradient(var(--soft-ink) 0 0) center / 100% 2px no-repeat; }
+input::-webkit-slider-thumb { border-image: none; background: var(--reviewer, var(--ink)); }
+input::-moz-range-track, input::-moz-range-progress { background: var(--soft-ink); }
+input::-moz-range-thumb { background: var(--reviewer, var(--ink)); }

@@ -1,5 +1,5 @@
 import ../rules/people { Reviewer }
-import ../rules/search { Harshness, max_harshness }
+import ../rules/search { Harshness, Taste, max_harshness, max_taste }
 import ./words { temper }
 
 // `reading` says in words what the slider is set to.
@@ -30,4 +30,15 @@ pub view HarshnessSlider(reviewer: Reviewer, harshness: Harshness, on.slide: Har
       on.slide={on.slide(-value)}
     />
   </div>
+}
+
+pub view TasteSlider(taste: Taste, on.slide: Taste) {
+  <Slider
+    label="Personal taste"
+    reading={if taste == 0 { "none" } else { "up to ±{taste}" }}
+    low={0}
+    high={max_taste}
+    at={taste}
+    on.slide={on.slide(value)}
+  />
 }

@@ -26,3 +26,8 @@ pub fn candidates() -> List<Candidate> {
 
   List.filled_by(candidate_count, at => Candidate(at))
 }
+
+// Every two reviewers, once each.
+pub fn pairs() -> List<(Reviewer, Reviewer)> {
+  Reviewer.all.flat_map(a => Reviewer.all[Int(a) + 1..].map(b => (a, b)))
+}

@@ -2,6 +2,7 @@ figure { scroll-margin-top: 1rem; }
 .controls { justify-content: space-between; column-gap: 1rem; }
 .news { display: flex; justify-content: space-between; gap: 1rem; padding: 0.7rem 0.3rem 0; }
 .refused { color: var(--bad); font-weight: 700; }
+.workings { align-items: start; padding-top: 1.2rem; border-top: 1px solid var(--rule); }
 .workload { white-space: nowrap; }
 
 .no-shortlist { color: var(--soft-ink); }

@@ -1,6 +1,9 @@
 import icons { Icon }
 import ../desk/desk
+import ../desk/gaps { Gaps }
+import ../desk/links { Links }
 import ../desk/piles { Gesture, Piles }
+import ../desk/tempers { Tempers }
 import ../parts/method_picker { MethodPicker }
 import ../parts/shortlist { Shortlist }
 import ../rules/chains { groups }
@@ -32,6 +35,16 @@ pub view Sharing() {
         "extra reading helps. You have two committees, and this page won’t pretend to know which "
         "of them is harsher."
       </p>
+      <p>
+        "Real readers also have tastes. One is charmed by a research plan that leaves another cold. "
+        "If that happens on the only file that they share, the disagreement is mistaken for "
+        "harshness, and a whole pile pays for it. A chain makes comparison "<em>"possible"</em>
+        ". It takes more shared files to make it "<em>"reliable"</em>"."
+      </p>
+      <p class="try">
+        "Turn up personal taste, and watch the estimates drift from the truth. Can you share enough "
+        "files to pull them back?"
+      </p>
     </div>
   </section>
 }
@@ -62,6 +75,7 @@ view Figure() {
     </div>
     <div class="with-shortlist">
       <div>
+        <Links sheet={desk.sheet}/>
         <Piles gesture={@gesture} added={if @method is :raw { none } else { @outcome?.added }}/>
         <div class="news">
           <p class="notice" class.refused={desk.was_refused} role="status">{desk.notice}</p>
@@ -73,6 +87,10 @@ view Figure() {
       } else {
         <NoShortlist/>
       }
+    </div>
+    <div class="with-shortlist workings">
+      <Gaps search={desk.search}/>
+      <Tempers/>
     </div>
   </figure>
 }

@@ -1,0 +1,42 @@
+import test_tabs { css, open_tab }
+import ./steps { card, choose, shown }
+
+with test_tabs
+
+test "only reviewers with a chain between them get an estimate" {
+  tab = open_tab("/")
+  choose(tab, "stone", "Ada", "Share with Marsh")
+  choose(tab, "marsh", "Bao", "Share with Brook")
+  expect tab.texts(css(".gaps tbody tr")) == [
+    "Stone or Marsh Direct Stone by 19 Stone by 19",
+    "Stone or Brook Through Marsh Stone by 7 Stone by 7",
+    "Stone or Vale None Can’t say Stone by 22",
+    "Marsh or Brook Direct Brook by 12 Brook by 12",
+    "Marsh or Vale None Can’t say Marsh by 3",
+    "Brook or Vale None Can’t say Brook by 15",
+  ]
+  tab.type(css("#desk .by-brook input"), "-12")
+  expect tab.texts(css(".gaps tbody tr"))[1] == "Stone or Brook Through Marsh Neither Neither"
+}
+
+test "with taste, the estimate follows the two visible scores and not the truth" {
+  tab = open_tab("/")
+  choose(tab, "stone", "Ada", "Share with Marsh")
+  tab.type(css("#desk [aria-label='Personal taste']"), "10")
+  scores = tab.texts(css(".file.shared b")).filter_map(text => text.to_int())
+  seen = scores[1] - scores[0]
+  expect seen != 19
+  expect tab.texts(css(".gaps tbody tr"))[0] == "Stone or Marsh Direct Stone by {seen} Stone by 19"
+  expect shown(tab, ".notice") == "Drag a file to another pile, or click it for a menu."
+}
+
+test "an arc joins the two reviewers who share files" {
+  tab = open_tab("/")
+  choose(tab, "marsh", "Bao", "Share with Vale")
+  expect shown(tab, ".links .tag") == "Bao"
+  choose(tab, "vale", "Dev", "Share with Marsh")
+  expect tab.name_of(css(".links .tag", text: "2 files")) == "Marsh and Vale both read Bao and Dev"
+  arc = tab.bounding_box(css(".links .shared"))
+  middles = tab.bounding_boxes(css(".pile .face")).map(face => face.x + face.width / 2.0)
+  expect (arc.x - middles[1]).abs() < 3.0 and (arc.x + arc.width - middles[3]).abs() < 3.0
+}

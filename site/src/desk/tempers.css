@@ -1,0 +1,1 @@
+.tempers { --gap: 0.25rem; }
