@@ -93,3 +93,12 @@ pub fn Assignment.apply(edit self, reading: Reading, change: Change) {
 pub fn Assignment.swap(edit self, first: Candidate, second: Candidate) {
   @ticks.swap(first, second)
 }
+
+// Sends each file to the readers that `places[file]` has now.
+pub fn Assignment.redealt(self, places: [Candidate]) -> Assignment {
+  require places.size == candidate_count
+
+  var redealt = copy self
+  for file, place in places { redealt.ticks[file] = @ticks[place] }
+  redealt
+}

@@ -1,0 +1,72 @@
+// Puts the same candidates before many invented committees, and counts who gets an interview.
+import random { Rng }
+import ./assignment { Assignment }
+import ./outcome { decide }
+import ./people { Candidate, candidate_count, candidates }
+import ./ranking { Method }
+import ./search { Search, Taste, max_harshness }
+import ./story
+import ./tenths { Tenths, divide_rounded }
+
+// Each committee gets the files in a new order, except that the `kept` best ones stay put.
+pub table Deal | label: Str        | kept: Int {
+  lopsided     | "One strong pile" | 4
+  shuffled     | "Random piles"    | 0
+}
+
+// `order` is how the files come out when this committee shuffles them.
+pub type Committee { search: Search, order: List<Candidate> }
+
+// How many of the committees invited each candidate.
+pub data Tally { committees: Int, interviews: List<Int> }
+
+// They're the same on every visit, so that the essay can quote their results.
+pub fn invent_committees(count: Size) -> List<Committee> {
+  var rng = random.new(2)
+  List.filled_by(count, _ => invent_committee(edit rng))
+}
+
+fn invent_committee(edit rng: Rng) -> Committee {
+  var search = Search(story.merits, story.random_likings(edit rng))
+  for edit harshness in search.harshness { harshness = rng.between(-max_harshness, max_harshness) }
+  Committee { search, order: rng.sample(candidates(), candidate_count) }
+}
+
+fn Committee.deal_out(self, assignment: Assignment, deal: Deal) -> Assignment {
+  kept = @search.by_merit()[..deal.kept]
+  loose = candidates().filter(file => not kept.has(file))
+  var places = candidates()
+  for at, file in @order.filter(file => not kept.has(file)) { places[file] = loose[at] }
+  assignment.redealt(places)
+}
+
+// Returns none if the method refuses this assignment.
+pub fn run_trials(
+  committees: [Committee],
+  assignment: Assignment,
+  method: Method,
+  deal: Deal,
+  taste: Taste,
+) -> Tally? {
+  var interviews = List.filled(candidate_count, 0)
+  for committee in committees {
+    var search = copy committee.search
+    search.taste = taste
+    search.assignment = committee.deal_out(assignment, deal)
+    outcome = try decide(search, method)
+    for standing in outcome.shortlist() { interviews[standing.file] += 1 }
+  }
+
+  Tally { committees: committees.size, interviews }
+}
+
+// How many of the best six a committee invited, on average.
+pub fn Tally.found(self) -> Tenths {
+  deserving = story.hidden_harshness().deserving()
+  divide_rounded(10 * deserving.sum(file => @interviews[file]), @committees)
+}
+
+// Each candidate's chance of an interview, as a percentage.
+pub fn Tally.chances(self) -> List<Int> {
+  @interviews.map(count => divide_rounded(100 * count, @committees))
+}
