@@ -5,6 +5,7 @@ import ./sections/harshness { Harshness }
 import ./sections/leveling { Leveling }
 import ./sections/merit { Merit }
 import ./sections/opening { Opening }
+import ./sections/planning { Planning }
 import ./sections/sharing { Sharing }
 
 const config = site.Config { base: "./" }
@@ -17,6 +18,7 @@ view Page() {
     <Leveling/>
     <Guessing/>
     <Sharing/>
+    <Planning/>
     <Tooltips/>
   </main>
 }

@@ -54,7 +54,7 @@ view Figure() {
   var method = Method.overlaps
   live outcome = decide(desk.search, @method)
 
-  <figure id="desk">
+  <figure id="desk" tabindex="-1">
     <div class="controls">
       <div class="row">
         <div class="segmented" role="group" aria-label="What dragging does">

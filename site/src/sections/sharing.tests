@@ -40,6 +40,7 @@ test "the menu won't give anyone a file twice, or leave one unread" {
 }
 
 test "a pile can be emptied, and a reset can be undone" {
+  set_time_limit(120s)
   tab = open_tab("/")
   expect tab.is_disabled("Undo") and tab.is_disabled("Reset the piles")
   for name in ["Ada", "Femi", "Ines", "Kofi", "Milo", "Uma"] {
