@@ -42,7 +42,6 @@ main { max-width: 70rem; margin: 0 auto; padding: 0 1rem 6rem; }
 .prose .try { padding-left: 1rem; border-left: 3px solid var(--gold); font-style: italic; }
 
 figure {
-  --background: var(--sheet);
   display: grid;
   grid-template-columns: minmax(0, 1fr);
   gap: 1.1rem;
@@ -61,6 +60,7 @@ figure h3 {
   letter-spacing: 0.08em;
   text-transform: uppercase;
 }
+figure :is(.gaps, .results) :is(table, thead, tbody, tr, th, td) { background: var(--sheet); }
 figure p { margin: 0; }
 figcaption { color: var(--soft-ink); font-size: 0.86rem; }
 
@@ -109,6 +109,13 @@ figcaption { color: var(--soft-ink); font-size: 0.86rem; }
   .prose { font-size: 1.14rem; }
   .prose h2 { margin-top: 3.5rem; font-size: 1.75rem; }
   figure { margin-inline: -0.5rem; padding: 1rem 0.75rem; }
+  .controls button { flex: auto; padding-inline: 0.4rem; font-size: 0.78rem; }
+  .controls .row { --gap: 0.2rem; }
+
+  /* These tables are read across and down, so on a phone they shrink instead of becoming cards. */
+  figure :is(.gaps, .results) :is(table, th, td, th *, td *) { min-width: 0; white-space: normal; }
+  figure :is(.gaps, .results) :is(th, td) { padding-inline: 0.2rem; font-size: 0.76rem; }
+  figure .gaps td:nth-child(n + 3), figure .gaps td b { white-space: nowrap; }
 }
 
 @media (prefers-reduced-motion: reduce) {

@@ -1,5 +1,6 @@
 import site
 import widgets/tooltips { Tooltips }
+import ./sections/closing { Closing }
 import ./sections/guessing { Guessing }
 import ./sections/harshness { Harshness }
 import ./sections/leveling { Leveling }
@@ -19,6 +20,7 @@ view Page() {
     <Guessing/>
     <Sharing/>
     <Planning/>
+    <Closing/>
     <Tooltips/>
   </main>
 }

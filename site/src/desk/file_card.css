@@ -24,6 +24,9 @@ i { width: 0.6rem; height: 1.3rem; border-radius: 2px 2px 6px 6px; background: v
 
 @media (width < 52rem) {
   .file { height: 2.3rem; padding: 0 0.3rem; font-size: 0.8rem; }
+}
+
+@media (width < 66rem) {
   .clips { right: 0.3rem; }
   i { height: 0.7rem; }
 }

@@ -7,6 +7,10 @@ li { display: flex; flex: 1; flex-direction: column-reverse; gap: 0.3rem; min-wi
 .deserving .bar { background: var(--gold); }
 .deserving .amount { color: var(--ink); }
 
+@media (52rem <= width < 66rem) {
+  .lineup { font-size: 0.62rem; }
+}
+
 @media (width < 52rem) {
   .lineup { flex-direction: column; gap: 2px; padding: 0 2.5rem 0 0; line-height: 1.25; }
   li { flex-direction: row; gap: 0.5rem; }

@@ -8,21 +8,21 @@ svg { position: absolute; top: 6.4rem; width: 100%; height: 2.6rem; }
 path { fill: none; stroke: var(--verdict); stroke-width: 3; vector-effect: non-scaling-stroke; transition: d 0.3s; }
 
 .ruler { position: relative; }
+.reviewer { position: absolute; top: 0; }
 .wood {
   position: absolute;
   bottom: 0;
   border-radius: 3px;
   background: color-mix(in srgb, var(--reviewer) 18%, transparent);
-  line-height: 1.6rem;
-  text-align: center;
+  height: 1.6rem;
   transition: left 0.3s, right 0.3s;
 }
-.mark { position: absolute; bottom: 0; width: 2px; background: var(--reviewer); translate: -50%; transition: left 0.3s; }
+.mark { position: absolute; bottom: 0; width: 2px; background: var(--reviewer); margin-left: -1px; transition: left 0.3s; }
 .mark.shared { --reviewer: var(--verdict); width: 3px; }
-.tag { position: absolute; top: 0; left: 50%; translate: -50% -50%; }
+.tag { position: absolute; z-index: 1; min-width: 1.25rem; top: 0; left: 50%; translate: -50% -50%; }
 .shared .tag { background: var(--verdict); color: var(--sheet); font-weight: 700; }
 
 /* The lower ruler is the upper one's mirror image. */
 .by-marsh :is(.wood, .mark) { top: 0; bottom: auto; }
-.by-marsh .wood { padding-right: 15%; }
+.by-marsh .reviewer { top: auto; bottom: 0; }
 .by-marsh .tag { top: 100%; }

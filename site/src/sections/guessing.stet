@@ -116,13 +116,12 @@ view Thread(from: F64, to: F64) {
 
 view Ruler(reviewer: Reviewer, pile: List<(Candidate, Tenths)>, is_shared: Bool) {
   <div class="ruler by-{reviewer.name}">
+    <span class="reviewer">"{reviewer.label}’s pile"</span>
     <div
-      class="wood reviewer"
+      class="wood"
       style.left="{across(pile[0].1 - 20)}%"
       style.right="{100.0 - across(pile[pile.size - 1].1 + 20)}%"
-    >
-      {reviewer.label}
-    </div>
+    ></div>
     for place, (file, score) in pile key file {
       <div
         class="mark"

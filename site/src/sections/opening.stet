@@ -39,7 +39,7 @@ view HandOver() {
   <div class="hand-over">
     <div class="folder" aria-live="polite">
       <div class="page">
-        <small>"Application for assistant professor"</small>
+        <small>"Faculty application"</small>
         <p class="applicant">"Ines"</p>
         <dl>
           <div><dt>"Read by"</dt><dd class="reviewer by-{@reader.name}">{@reader.label}</dd></div>

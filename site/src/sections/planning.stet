@@ -38,7 +38,7 @@ pub view Planning() {
 }
 
 view Figure() {
-  var chosen = Cell { entrant: :plan(:alone), method: :raw }
+  var chosen = Cell { entrant: :plan(:alone), method: :leveled }
 
   <figure>
     <div class="controls">

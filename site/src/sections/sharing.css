@@ -10,6 +10,10 @@ figure { scroll-margin-top: 1rem; }
 ul { display: grid; justify-items: start; gap: 0.5rem; margin: 0.9rem 0; padding: 0; list-style: none; }
 li { margin: 0; padding: 0.3rem 0.9rem; border: 1.5px dashed var(--soft-ink); border-radius: 2rem; word-spacing: 0.4rem; }
 
+@media not (pointer: coarse) {
+  .touch-only { display: none; }
+}
+
 @media (width < 52rem) {
   ul { display: flex; flex-wrap: wrap; }
 }

@@ -21,6 +21,7 @@ pub view Sharing() {
       <p class="try">
         "Drag a file onto another pile to have it read twice. How few extra readings do you need "
         "before everyone can be compared?"
+        <span class="touch-only">" (Rest your finger on a file to lift it.)"</span>
       </p>
     </div>
     <Figure/>
@@ -42,8 +43,9 @@ pub view Sharing() {
         ". It takes more shared files to make it "<em>"reliable"</em>"."
       </p>
       <p class="try">
-        "Turn up personal taste, and watch the estimates drift from the truth. Can you share enough "
-        "files to pull them back?"
+        <a href="#desk">"Back at the desk"</a>
+        ", turn up personal taste, and watch the estimates drift from the truth. Can you share "
+        "enough files to pull them back?"
       </p>
     </div>
   </section>
@@ -68,7 +70,7 @@ view Figure() {
           <Icon name={icons.undo_2}/>"Undo"
         </button>
         <button class="ghost" disabled={desk.is_untouched} on.click={desk.start_over()}>
-          "Reset the piles"
+          "Reset"
         </button>
       </div>
       <MethodPicker choices={Method.all} method={edit @method}/>

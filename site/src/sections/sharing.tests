@@ -42,14 +42,14 @@ test "the menu won't give anyone a file twice, or leave one unread" {
 test "a pile can be emptied, and a reset can be undone" {
   set_time_limit(120s)
   tab = open_tab("/")
-  expect tab.is_disabled("Undo") and tab.is_disabled("Reset the piles")
+  expect tab.is_disabled("Undo") and tab.is_disabled("Reset")
   for name in ["Ada", "Femi", "Ines", "Kofi", "Milo", "Uma"] {
     choose(tab, "stone", name, "Move to Vale")
   }
 
   expect shown(tab, ".notice") == "Uma’s file moves from Stone to Vale. Its merit is still 73."
   expect tab.is_visible("has no files") and shown(tab, ".no-shortlist li") == "Marsh, Brook, Vale"
-  tab.click("Reset the piles")
+  tab.click("Reset")
   expect pile(tab, "stone") == "Ada 38, Femi 63, Ines 57, Kofi 59, Milo 46, Uma 61"
   tab.click("Undo")
   tab.click("Undo")
