@@ -5,6 +5,7 @@ figure { scroll-margin-top: 1rem; }
 .workings { align-items: start; padding-top: 1.2rem; border-top: 1px solid var(--rule); }
 .workload { white-space: nowrap; }
 
+.assumption { padding: 0.6rem 0.8rem; border-radius: 6px; background: var(--manila); font-size: 0.86rem; }
 .no-shortlist { color: var(--soft-ink); }
 .no-shortlist .tally { margin: 0.2rem 0 0.5rem; color: var(--ink); font: 1.7rem/1.2 var(--font-serif); }
 ul { display: grid; justify-items: start; gap: 0.5rem; margin: 0.9rem 0; padding: 0; list-style: none; }

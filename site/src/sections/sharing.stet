@@ -85,7 +85,10 @@ view Figure() {
         </div>
       </div>
       if @outcome is some(outcome) {
-        <Shortlist search={desk.search} outcome={outcome}/>
+        <div>
+          <Shortlist search={desk.search} outcome={outcome}/>
+          if groups(desk.sheet).size > 1 { <Assumption method={@method}/> }
+        </div>
       } else {
         <NoShortlist/>
       }
@@ -95,6 +98,15 @@ view Figure() {
       <Tempers/>
     </div>
   </figure>
+}
+
+// The two naive methods rank any sheet, so the page says that they haven't measured anything.
+view Assumption(method: Method) {
+  <p class="assumption">
+    "This list assumes that "
+    if method is :raw { "the reviewers are equally harsh" } else { "the piles are equally strong" }
+    ". With no chain to join everyone, the scores can’t tell you whether they are."
+  </p>
 }
 
 view NoShortlist() {

@@ -55,3 +55,17 @@ test "a pile can be emptied, and a reset can be undone" {
   tab.click("Undo")
   expect pile(tab, "stone") == "Uma 61"
 }
+
+test "a naive shortlist owns up to its assumption, until a chain joins everyone" {
+  tab = open_tab("/")
+  tab.click(css("#desk button", text: "Raw scores"))
+  expect tab.has_text(css(".assumption"), "the reviewers are equally harsh")
+  tab.click(css("#desk button", text: "Level the averages"))
+  for reviewer in ["Marsh", "Brook", "Vale"] {
+    expect tab.has_text(css(".assumption"), "the piles are equally strong")
+    expect tab.is_visible("Can’t say")
+    choose(tab, "stone", "Ada", "Share with {reviewer}")
+  }
+
+  expect shown(tab, ".assumption") == "" and not tab.is_visible("Can’t say")
+}
