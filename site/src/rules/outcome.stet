@@ -1,5 +1,6 @@
 // What the committee decides, and how that compares with the truth.
-import ./people { Candidate, shortlist_size }
+import ./overlaps { gap_is_exact, harshness_gap }
+import ./people { Candidate, Reviewer, shortlist_size }
 import ./ranking { Method, Standing, corrections, rank }
 import ./search { Search }
 import ./tenths { Tenths }
@@ -20,6 +21,16 @@ pub fn decide(search: Search, method: Method) -> Outcome? {
 pub proof fn only_scores_count(one: Search, other: Search, method: Method) {
   require one.sheet() == other.sheet()
   claim decide(one, method) == decide(other, method)
+}
+
+// Without personal taste, a strong pile is never mistaken for a generous reader.
+pub proof fn estimates_match_the_truth(search: Search, a: Reviewer, b: Reviewer) {
+  require search.taste == 0
+  claim if harshness_gap(search.sheet(), a, b) is some(gap) {
+    gap == 10 * (search.harshness[Int(a)] - search.harshness[Int(b)])
+  }
+
+  gap_is_exact(search.sheet(), search.harshness, a, b)
 }
 
 pub fn Outcome.shortlist(self) -> [Standing] { @standings[..shortlist_size] }
