@@ -39,4 +39,6 @@ test "an arc joins the two reviewers who share files" {
   arc = tab.bounding_box(css(".links .shared"))
   middles = tab.bounding_boxes(css(".pile .face")).map(face => face.x + face.width / 2.0)
   expect (arc.x - middles[1]).abs() < 3.0 and (arc.x + arc.width - middles[3]).abs() < 3.0
+  label = tab.bounding_box(css(".links .tag"))
+  expect label.x < middles[2] < label.x + label.width and label.y < arc.y < label.y + label.height
 }

@@ -58,3 +58,12 @@ test "a tie goes by the alphabet, and not by merit" {
   expect names(outcome) == "Femi Kofi Priya Uma Sami Dev"
   expect outcome.lost_the_tie().map(name_of).join(" ") == "Ines"
 }
+
+test "a file's scores are averaged over all of its readers" {
+  var search = even_piles(habits)
+  search.reassign(Reading { file: 0, reviewer: :stone }, :share(:marsh))
+  search.reassign(Reading { file: 0, reviewer: :stone }, :share(:brook))
+
+  // Ada gets 38, 57 and 45.
+  expect outcome_of(search, :raw).score_of(0) == 467
+}

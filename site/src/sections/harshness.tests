@@ -25,6 +25,7 @@ test "Stone's harshness costs Ines her interview, and then Uma" {
   expect tab.texts(css("#harshness .tally")) == ["4 of the best 6"]
   expect tab.texts(css("#harshness .remarks")) == ["Passed over: Uma and Ines."]
   expect tab.texts(css("#harshness .shortlist .deserving")) == ["Femi", "Kofi", "Priya", "Sami"]
+  expect tab.texts(css("#harshness .lane.by-stone .deserving")) == ["Ines", "Uma"]
 }
 
 test "generosity does harm too, and equal harshness does none" {

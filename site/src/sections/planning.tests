@@ -51,3 +51,16 @@ test "a plan can be put on the desk, whose own row follows each change" {
   tab.click("Undo")
   expect results(tab, 6) == results(tab, 0)
 }
+
+test "the bars are as long as their numbers say" {
+  set_time_limit(120s)
+  tab = open_tab("/")
+  tab.set_reduced_motion(true)
+  expect results(tab, 0) == "4.3 3.1 No chain"
+  tab.click("No sharing, Raw scores: 4.3")
+  seats = tab.bounding_boxes(css(".seats, .filled"))
+  expect (seats[1].width / seats[0].width - 4.3 / 6.0).abs() < 0.01
+  expect tab.texts(css("#planning .lineup li"))[3] == "Ines 70%"
+  track = tab.bounding_boxes(css("#planning .track"))[3]
+  expect (tab.bounding_boxes(css("#planning .bar"))[3].height / track.height - 0.7).abs() < 0.01
+}

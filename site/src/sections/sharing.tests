@@ -25,8 +25,10 @@ test "neither raw scores nor leveling finds the right six" {
   tab = open_tab("/")
   tab.click(css("#desk button", text: "Raw scores"))
   expect shown(tab, ".shortlist .tag") == "Priya, Dev, Nia, Xavi, Bao, Femi"
+  expect shown(tab, ".file.deserving .name") == "Femi, Ines, Kofi, Uma, Sami, Priya"
   tab.click(css("#desk button", text: "Level the averages"))
   expect shown(tab, ".shortlist .tag") == "Sami, Nia, Priya, Gita, Bao, Dev"
+  expect shown(tab, ".correction") == "+0 each, +0.2 each, +9.8 each, −10 each"
 }
 
 test "the menu won't give anyone a file twice, or leave one unread" {
