@@ -13,7 +13,7 @@ const highest = 940
 pub fn across(score: Tenths) -> F64 { 100.0 * F64(score - lowest) / F64(highest - lowest) }
 
 // Neighbors take turns at three heights, so that close scores don't hide each other.
-pub fn down(place_in_pile: Int) -> Int { 20 + 25 * (place_in_pile % 3) }
+fn down(place_in_pile: Int) -> Int { 20 + 25 * (place_in_pile % 3) }
 
 // `heading` is drawn beside each lane.
 pub view Lanes(search: Search, outcome: Outcome, heading: view(Reviewer)) {

@@ -84,6 +84,8 @@ pub fn harshness_gap(sheet: Sheet, a: Reviewer, b: Reviewer) -> Tenths? {
   divide_rounded(10 * evidence.total, evidence.weight)
 }
 
+// The rest of this file proves that the fit can find the truth.
+
 // Harshness is the only reason why two readers of this file differ.
 pub spec fn is_explained(row: [Score?], harshness: [Int]) -> Bool {
   row.size == reviewer_count and harshness.size == reviewer_count and every a: Reviewer {

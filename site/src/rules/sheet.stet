@@ -21,10 +21,6 @@ pub fn Sheet.scores_by(self, reviewer: Reviewer) -> List<Score> {
   candidates().filter_map(file => @score(reviewer, file))
 }
 
-pub fn Sheet.scores_for(self, file: Candidate) -> List<Score> {
-  Reviewer.all.filter_map(reviewer => @score(reviewer, file))
-}
-
 pub fn Sheet.is_idle(self, reviewer: Reviewer) -> Bool {
   claim result == every file: Candidate { not @has_scored(reviewer, file) }
 

@@ -21,7 +21,7 @@ test "Stone's pile has as many of the best as were asked for" {
 test "the sheet has each file's merit less its reader's harshness" {
   sheet = even_piles(habits).sheet()
   expect sheet.scores_by(:stone) == [38, 20, 57, 46, 30, 61]
-  expect sheet.scores_for(1) == [63]
+  expect sheet.rows[1] == [none, some(63), none, none]
 }
 
 test "taste moves scores both ways" {
