@@ -19,6 +19,19 @@ test "only reviewers with a chain between them get an estimate" {
   expect tab.texts(css(".gaps tbody tr"))[1] == "Stone or Brook Through Marsh Neither Neither"
 }
 
+test "the essay's chain from Stone to Vale names both go-betweens, in order" {
+  tab = open_tab("/")
+  choose(tab, "stone", "Ada", "Share with Marsh")
+  choose(tab, "marsh", "Bao", "Share with Brook")
+  choose(tab, "brook", "Cleo", "Share with Vale")
+  expect tab.texts(css(".gaps tbody tr"))[2]
+    == "Stone or Vale Through Marsh and Brook Stone by 22 Stone by 22"
+  choose(tab, "marsh", "Ada", "Move to Brook")
+  choose(tab, "brook", "Cleo", "Move to Marsh")
+  expect tab.texts(css(".gaps tbody tr"))[2]
+    == "Stone or Vale Through Brook and Marsh Stone by 22 Stone by 22"
+}
+
 test "with taste, the estimate follows the two visible scores and not the truth" {
   tab = open_tab("/")
   choose(tab, "stone", "Ada", "Share with Marsh")

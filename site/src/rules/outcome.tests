@@ -30,6 +30,17 @@ test "leveling punishes a strong pile, though nobody is harsh" {
   expect names(outcome_of(search, :leveled)) == "Nia Gita Dev Milo Bao Femi"
 }
 
+test "leveling aims at the average of all the scores, so a large pile counts for more" {
+  var search = even_piles(habits)
+  for file in search.assignment.pile(:marsh) {
+    search.reassign(Reading { file, reviewer: :marsh }, :share(:stone))
+  }
+
+  // Stone's twelve scores average 42, and the others' six average 61, 49 and 64. All thirty average
+  // 51.6, though the mean of those four averages is 54.
+  expect outcome_of(search, :leveled).added == [96, -94, 26, -124]
+}
+
 test "shared files refuse until a chain joins everyone, and then give back every merit" {
   var search = even_piles(habits)
   search.reassign(Reading { file: 0, reviewer: :stone }, :share(:marsh))

@@ -58,6 +58,21 @@ test "a pile can be emptied, and a reset can be undone" {
   expect pile(tab, "stone") == "Uma 61"
 }
 
+test "Reset, Undo and a plan all leave the committee as the reader set it" {
+  set_time_limit(120s)
+  tab = open_tab("/")
+  choose(tab, "stone", "Ada", "Share with Marsh")
+  tab.type(css("#desk .by-stone input"), "3")
+  tab.type(css("#desk [aria-label='Personal taste']"), "4")
+  tab.click(css(".result[aria-label^='A thin chain, Raw scores']"))
+  committee = "Stone generous by 3, Marsh generous by 7, Brook harsh by 5, Vale generous by 10"
+  for (button, readings) in [("Reset", 24), ("Undo", 25), ("Put this plan on the desk", 27)] {
+    tab.click(button)
+    expect shown(tab, ".workload") == "{readings} readings"
+    expect shown(tab, ".tempers .words") == "{committee}, Personal taste up to ±4"
+  }
+}
+
 test "a naive shortlist owns up to its assumption, until a chain joins everyone" {
   tab = open_tab("/")
   tab.click(css("#desk button", text: "Raw scores"))
