@@ -1,5 +1,7 @@
 import site
 import widgets/tooltips { Tooltips }
+import ./desk/desk
+import ./desk/tempers { Tempers }
 import ./sections/closing { Closing }
 import ./sections/guessing { Guessing }
 import ./sections/harshness { Harshness }
@@ -8,6 +10,10 @@ import ./sections/merit { Merit }
 import ./sections/opening { Opening }
 import ./sections/planning { Planning }
 import ./sections/sharing { Sharing }
+
+// Only the desk's sliders change its committee.
+claim never uses desk.set_harshness except [Tempers]
+claim never uses desk.set_taste except [Tempers]
 
 const config = site.Config { base: "./" }
 

@@ -61,6 +61,15 @@ pub view Piles(gesture: Gesture, added: List<Tenths>?) {
   }
 
   fn put_down() {
+    claim desk.search.is_rearranged(old desk.search) and @held is none
+
+    // A drop does at most one thing, which is to share or move the held file, as the reader chose.
+    claim desk.reassign.calls.size <= 1
+    claim desk.reassign called or identical(desk.search, old desk.search)
+    claim before desk.reassign(reading, change) {
+      reading == old @held and (gesture, change) is (:share, :share(_)) | (:move, :move(_))
+    }
+
     // The page may have scrolled since the pointer last moved.
     aim()
     if (@held, @target) is (some(reading), some(to)) { desk.reassign(reading, gesture.toward(to)) }

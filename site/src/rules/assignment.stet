@@ -13,8 +13,8 @@ pub type Refusal = not_in_pile | already_reads(Reviewer) | only_reader
 // be written down.
 pub type Assignment { ticks: [[Bool; reviewer_count]; candidate_count] }
   // No application goes unread.
-  claim every file: Candidate {
-    any reviewer: Reviewer { @ticks[file][Int(reviewer)] }
+  claim every file in 0..candidate_count {
+    any at in 0..reviewer_count { @ticks[file][at] }
   }
 
 // Deals the files round the table in alphabetical order, like cards.
@@ -59,6 +59,27 @@ pub fn Assignment.refusal(self, reading: Reading, change: Change) -> Refusal? {
   }
 }
 
+// The giver keeps the file only by sharing it, the receiver gets it, and nothing else changes.
+pub spec fn Assignment.is_after(
+  self,
+  before: Assignment,
+  reading: Reading,
+  change: Change,
+) -> Bool {
+  every file: Candidate {
+    every reviewer: Reviewer {
+      @reads(reviewer, file)
+        == if file != reading.file {
+          before.reads(reviewer, file)
+        } else if reviewer == reading.reviewer {
+          change is :share(_)
+        } else {
+          before.reads(reviewer, file) or change == :share(reviewer) or change == :move(reviewer)
+        }
+    }
+  }
+}
+
 pub fn Assignment.apply(edit self, reading: Reading, change: Change) {
   claim fails == ((old self).refusal(reading, change) is not none)
   claim if fails { identical(self, old self) }
@@ -68,21 +89,15 @@ pub fn Assignment.apply(edit self, reading: Reading, change: Change) {
     succeeds == (old @reads(reading.reviewer, reading.file) and not old @reads(to, reading.file))
   }
 
-  // The giver keeps the file only by sharing it, the receiver gets it, and nothing else changes.
-  claim if succeeds {
-    every file: Candidate {
-      every reviewer: Reviewer {
-        @reads(reviewer, file)
-          == if file != reading.file {
-            old @reads(reviewer, file)
-          } else if reviewer == reading.reviewer {
-            change is :share(_)
-          } else {
-            old @reads(reviewer, file) or change == :share(reviewer) or change == :move(reviewer)
-          }
-      }
-    }
+  // It can be taken off a pile just when someone else reads it too.
+  claim if change is :withdraw {
+    succeeds
+      == (old @reads(reading.reviewer, reading.file) and any other: Reviewer {
+        other != reading.reviewer and old @reads(other, reading.file)
+      })
   }
+
+  claim if succeeds { @is_after(old self, reading, change) }
 
   if @refusal(reading, change) is some(refusal) { fail refusal }
   if change is :share(to) | :move(to) { @ticks[reading.file][Int(to)] = true }

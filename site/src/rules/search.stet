@@ -40,8 +40,24 @@ pub fn Search.score(self, reviewer: Reviewer, file: Candidate) -> Score {
   @merits[file] - @harshness[Int(reviewer)] + whim
 }
 
+// The two differ at most in who reads what. They have the same merits, harshness and tastes.
+pub spec fn Search.is_rearranged(self, before: Search) -> Bool {
+  identical(self, Search { ..before, assignment: @assignment })
+}
+
+// The two differ at most in how harsh the reviewers are, and how much their tastes count.
+pub spec fn Search.is_retempered(self, before: Search) -> Bool {
+  identical(self, Search { ..before, harshness: @harshness, taste: @taste })
+}
+
 pub fn Search.reassign(edit self, reading: Reading, change: Change) {
-  claim identical(self, Search { ..old self, assignment: @assignment })
+  claim @is_rearranged(old self)
+  claim fails == ((old @assignment).refusal(reading, change) is not none)
+  claim if fails {
+    identical(self, old self)
+  } else {
+    @assignment.is_after(old @assignment, reading, change)
+  }
 
   // Passing a file away and back can't win it a better score.
   claim every file: Candidate {

@@ -62,7 +62,7 @@ view Figure() {
 }
 
 fn put_on_desk(plan: Plan) {
-  desk.rearrange(plan.assignment(), "The desk now has the plan “{plan.label}”.")
+  desk.adopt(plan)
   Window.focus("desk")
   Window.scroll_to("desk")
 }
