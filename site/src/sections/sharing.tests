@@ -18,6 +18,7 @@ test "there's no shortlist until a chain joins everyone, and then it's the right
   expect shown(tab, ".correction") == "+12 each, −7 each, +5 each, −10 each"
   expect shown(tab, ".workload") == "27 readings"
   choose(tab, "marsh", "Bao", "Take it off this pile")
+  expect shown(tab, ".notice") == "Marsh no longer reads Bao’s file."
   expect shown(tab, ".tally") == "No fair answer"
 }
 
