@@ -15,7 +15,7 @@ pub spec fn is_chain(sheet: Sheet, chain: [Reviewer], from: Reviewer, to: Review
   }
 }
 
-fn share_a_file(sheet: Sheet, a: Reviewer, b: Reviewer) -> Bool {
+pub fn share_a_file(sheet: Sheet, a: Reviewer, b: Reviewer) -> Bool {
   claim result == any file: Candidate { sheet.has_scored(a, file) and sheet.has_scored(b, file) }
 
   sheet.rows.any(row => row[Int(a)] is not none and row[Int(b)] is not none)

@@ -1,8 +1,8 @@
 // Estimates how much harsher one reviewer is than another, from the files that were read by more
 // than one person. It's the least-squares fit of `score = merit - harshness`, worked out exactly in
 // whole numbers by eliminating first the merits and then the other reviewers.
-import ./chains { are_linked }
-import ./people { Reviewer, reviewer_count }
+import ./chains { are_linked, share_a_file }
+import ./people { Candidate, Reviewer, candidate_count, reviewer_count }
 import ./sheet { Score, Sheet }
 import ./tenths { Tenths, divide_rounded }
 
@@ -12,6 +12,27 @@ data Evidence { weight: Int = 0, total: Int = 0 }
 // The evidence about every pair of reviewers.
 type Comparisons { pairs: List<List<Evidence>> }
   where pairs.size == reviewer_count and pairs.all(row => row.size == reviewer_count)
+
+// A file's weight is at most 6, and taking a reviewer out raises a limit of n to 6 n². Two scores
+// differ by at most 100.
+const direct_limit = 6 * candidate_count
+const detour_limit = 6 * direct_limit * direct_limit
+const final_limit = 6 * detour_limit * detour_limit
+
+// Far more than any real gap, and small enough that a few can be added up.
+pub const gap_limit = 1000 * final_limit
+
+spec fn Evidence.is_within(self, limit: Int) -> Bool {
+  0 <= @weight <= limit and -100 * limit <= @total <= 100 * limit
+}
+
+spec fn Comparisons.are_within(self, limit: Int) -> Bool {
+  every a: Reviewer {
+    every b: Reviewer { @between(a, b).is_within(limit) }
+  }
+}
+
+spec fn Comparisons.connect(self, a: Reviewer, b: Reviewer) -> Bool { @between(a, b).weight > 0 }
 
 // In the fit, each pair of a file's n readers counts for 1/n. This is in twelfths.
 table pair_weight(reader_count: Int) -> Int {
@@ -27,6 +48,12 @@ fn file_evidence(row: [Score?], a: Reviewer, b: Reviewer) -> Evidence {
 }
 
 fn direct_evidence(sheet: Sheet, a: Reviewer, b: Reviewer) -> Evidence {
+  claim never panics
+  claim result.is_within(direct_limit)
+  claim every file: Candidate {
+    if a != b and sheet.has_scored(a, file) and sheet.has_scored(b, file) { result.weight > 0 }
+  }
+
   if a == b { return Evidence {} }
   Evidence {
     weight: sheet.rows.sum(row => file_evidence(row, a, b).weight),
@@ -35,18 +62,54 @@ fn direct_evidence(sheet: Sheet, a: Reviewer, b: Reviewer) -> Evidence {
 }
 
 fn Comparisons.new(sheet: Sheet) -> Comparisons {
+  claim never panics
+  claim result.are_within(direct_limit)
+  claim every a: Reviewer {
+    every b: Reviewer {
+      if a != b and share_a_file(sheet, a, b) { result.connect(a, b) }
+    }
+  }
+
   Comparisons { pairs: Reviewer.all.map(a => Reviewer.all.map(b => direct_evidence(sheet, a, b))) }
 }
 
 fn Comparisons.between(self, a: Reviewer, b: Reviewer) -> Evidence { @pairs[Int(a)][Int(b)] }
 
 fn Comparisons.weight_of(self, reviewer: Reviewer) -> Int {
+  claim if @are_within(direct_limit) { result <= reviewer_count * direct_limit }
+  claim if @are_within(detour_limit) {
+    result <= reviewer_count * detour_limit
+      and every other: Reviewer { 0 <= @between(reviewer, other).weight <= result }
+  }
+
   @pairs[Int(reviewer)].sum(evidence => evidence.weight)
+}
+
+spec fn can_combine(
+  direct: Evidence,
+  first: Evidence,
+  second: Evidence,
+  via_weight: Int,
+  limit: Int,
+) -> Bool {
+  direct.is_within(limit)
+    and first.is_within(limit)
+    and second.is_within(limit)
+    and 0 < via_weight <= reviewer_count * limit
 }
 
 // Adds to the direct evidence what two steps through a go-between say. It's all multiplied by the
 // go-between's whole weight, which saves dividing by that.
 fn Evidence.with_detour(self, first: Evidence, second: Evidence, via_weight: Int) -> Evidence {
+  proved require can_combine(self, first, second, via_weight, detour_limit)
+  claim never panics
+  claim result.is_within(final_limit)
+  claim if can_combine(self, first, second, via_weight, direct_limit) {
+    result.is_within(detour_limit)
+  }
+
+  claim (result.weight > 0) == (@weight > 0 or (first.weight > 0 and second.weight > 0))
+
   Evidence {
     weight: @weight * via_weight + first.weight * second.weight,
     total: @total * via_weight + first.total * second.weight + first.weight * second.total,
@@ -55,6 +118,29 @@ fn Evidence.with_detour(self, first: Evidence, second: Evidence, via_weight: Int
 
 // Takes a reviewer out, and keeps what their shared files say about the others.
 fn Comparisons.without(self, via: Reviewer) -> Comparisons {
+  proved require @are_within(detour_limit)
+  claim never panics
+  claim result.are_within(final_limit)
+  claim if @are_within(direct_limit) { result.are_within(detour_limit) }
+
+  claim if @weight_of(via) > 0 {
+    every a: Reviewer {
+      every b: Reviewer { result.between(a, b) == @bypass(a, via, b, @weight_of(via)) }
+    }
+  }
+
+  // No chain between the others is broken.
+  claim every a: Reviewer {
+    every b: Reviewer {
+      if a != b
+          and a != via
+          and b != via
+          and (@connect(a, b) or (@connect(a, via) and @connect(via, b))) {
+        result.connect(a, b)
+      }
+    }
+  }
+
   via_weight = @weight_of(via)
   if via_weight == 0 { return self }
   Comparisons {
@@ -63,11 +149,23 @@ fn Comparisons.without(self, via: Reviewer) -> Comparisons {
 }
 
 fn Comparisons.bypass(self, a: Reviewer, via: Reviewer, b: Reviewer, via_weight: Int) -> Evidence {
+  proved require @are_within(detour_limit) and 0 < via_weight <= reviewer_count * detour_limit
+  claim result.is_within(final_limit)
+  claim if @are_within(direct_limit) and via_weight <= reviewer_count * direct_limit {
+    result.is_within(detour_limit)
+  }
+
   if a == b or a == via or b == via { return Evidence {} }
   @between(a, b).with_detour(@between(a, via), @between(via, b), via_weight)
 }
 
 fn other_two(a: Reviewer, b: Reviewer) -> (Reviewer, Reviewer) {
+  proved require a != b
+  claim never panics
+  claim every reviewer: Reviewer {
+    (reviewer == result.0 or reviewer == result.1) == (reviewer != a and reviewer != b)
+  }
+
   others = Reviewer.all.filter(reviewer => reviewer != a and reviewer != b)
   (others[0], others[1])
 }
@@ -75,7 +173,10 @@ fn other_two(a: Reviewer, b: Reviewer) -> (Reviewer, Reviewer) {
 // How much harsher a is than b. Returns none if no chain of shared files joins them, since every
 // answer would then fit the scores equally well.
 pub fn harshness_gap(sheet: Sheet, a: Reviewer, b: Reviewer) -> Tenths? {
+  claim never panics
+  claim terminates
   claim (result is not none) == are_linked(sheet, a, b)
+  claim if result is some(gap) { gap.abs() <= gap_limit }
 
   if not are_linked(sheet, a, b) { return none }
   if a == b { return 0 }
@@ -103,7 +204,11 @@ pub spec fn true_gap(harshness: [Int], a: Reviewer, b: Reviewer) -> Int {
   harshness[Int(a)] - harshness[Int(b)]
 }
 
-spec fn Evidence.says(self, gap: Int) -> Bool { @total == @weight * gap }
+spec fn Evidence.says(self, gap: Int) -> Bool {
+  opaque
+
+  @total == @weight * gap
+}
 
 spec fn Comparisons.agree_with(self, harshness: [Int]) -> Bool {
   harshness.size == reviewer_count and every a: Reviewer {
@@ -127,27 +232,44 @@ proof fn detour_agrees(
   first_gap: Int,
   second_gap: Int,
 ) {
+  require can_combine(direct, first, second, via_weight, detour_limit)
   require first.says(first_gap) and second.says(second_gap) and direct.says(first_gap + second_gap)
   claim direct.with_detour(first, second, via_weight).says(first_gap + second_gap)
 }
 
-proof fn rest_agree(all: Comparisons, harshness: [Int], via: Reviewer) {
+proof fn bypass_agrees(
+  all: Comparisons,
+  harshness: [Int],
+  a: Reviewer,
+  via: Reviewer,
+  b: Reviewer,
+  via_weight: Int,
+) {
+  require all.are_within(detour_limit) and 0 < via_weight <= reviewer_count * detour_limit
   require all.agree_with(harshness)
+  claim all.bypass(a, via, b, via_weight).says(true_gap(harshness, a, b))
+
+  detour_agrees(
+    all.between(a, b),
+    all.between(a, via),
+    all.between(via, b),
+    via_weight,
+    true_gap(harshness, a, via),
+    true_gap(harshness, via, b),
+  )
+}
+
+proof fn rest_agree(all: Comparisons, harshness: [Int], via: Reviewer) {
+  require all.are_within(detour_limit) and all.agree_with(harshness)
   claim all.without(via).agree_with(harshness)
 
   rest = all.without(via)
   via_weight = all.weight_of(via)
+  if via_weight == 0 { return }
   prove every a: Reviewer {
     every b: Reviewer { rest.between(a, b).says(true_gap(harshness, a, b)) }
   } by {
-    detour_agrees(
-      all.between(a, b),
-      all.between(a, via),
-      all.between(via, b),
-      via_weight,
-      true_gap(harshness, a, via),
-      true_gap(harshness, via, b),
-    )
+    bypass_agrees(all, harshness, a, via, b, via_weight)
   }
 }
 
