@@ -1,9 +1,9 @@
 // The three ways to turn a score sheet into a ranking. They're given the sheet and nothing else.
 import ./chains { are_linked }
 import ./overlaps { harshness_gap }
-import ./people { Candidate, Reviewer, candidate_count, candidates }
+import ./people { Candidate, Reviewer, candidate_count, candidates, reviewer_count }
 import ./sheet { Score, Sheet }
-import ./tenths { Tenths, mean }
+import ./tenths { Tenths, mean, nearest }
 
 pub table Method | label: Str {
   raw            | "Raw scores"
@@ -13,12 +13,35 @@ pub table Method | label: Str {
 
 pub data Standing { key file: Candidate, score: Tenths }
 
-pub fn average(scores: [Score]) -> Tenths? { mean(scores.map(score => 10 * score)) }
+pub fn average(scores: [Score]) -> Tenths? {
+  claim (result is none) == scores.is_empty()
+  claim if result is some(middle) {
+    middle == nearest(10 * scores.sum(score => Int(score)), scores.size)
+  }
 
-// Moves each reviewer's average to the whole committee's.
+  mean(scores.map(score => 10 * score))
+}
+
+// Each reviewer's average is moved to the average of all the scores on the sheet.
+pub spec fn levels_averages(added: [Tenths], sheet: Sheet) -> Bool {
+  total = Reviewer.all.sum(reviewer => sheet.total_by(reviewer))
+  count = Reviewer.all.sum(reviewer => sheet.count_by(reviewer))
+  added.size == reviewer_count and every reviewer: Reviewer {
+    own = nearest(10 * sheet.total_by(reviewer), sheet.count_by(reviewer))
+    added[Int(reviewer)]
+      == if sheet.is_idle(reviewer) { 0 } else { nearest(10 * total, count) - own }
+  }
+}
+
 fn leveling_corrections(sheet: Sheet) -> List<Tenths> {
+  claim levels_averages(result, sheet)
+
   piles = Reviewer.all.map(reviewer => sheet.scores_by(reviewer))
-  overall = average(piles.flat_map(pile => pile))
+  scores = piles.flat_map(pile => pile)
+  prove scores == piles[0] + piles[1] + piles[2] + piles[3]
+  prove scores.size == Reviewer.all.sum(reviewer => sheet.count_by(reviewer))
+  prove scores.sum(score => Int(score)) == Reviewer.all.sum(reviewer => sheet.total_by(reviewer))
+  overall = average(scores)
   piles.map(pile => if (overall, average(pile)) is (some(target), some(own)) {
     target - own
   } else {
@@ -33,17 +56,57 @@ fn is_one_group(sheet: Sheet) -> Bool {
   )
 }
 
-// Gives back what each reviewer takes off, compared with the average reviewer.
+// Each reviewer gets back what they take off, compared with the average reviewer. So the
+// corrections add up to nothing but rounding, and differ from the first reader's by the estimated
+// gaps.
+pub spec fn undoes_gaps(added: [Tenths], sheet: Sheet) -> Bool {
+  added.size == reviewer_count
+    and 2 * added.sum().abs() <= reviewer_count
+    and every reviewer: Reviewer {
+      if sheet.is_idle(reviewer) {
+        added[Int(reviewer)] == 0
+      } else {
+        Reviewer.all.first_where(other => not sheet.is_idle(other)) is some(first)
+          and harshness_gap(sheet, reviewer, first) is some(gap)
+          and gap == added[Int(reviewer)] - added[Int(first)]
+      }
+    }
+}
+
 fn overlap_corrections(sheet: Sheet) -> List<Tenths> {
+  proved require is_one_group(sheet)
+  claim undoes_gaps(result, sheet)
+
   readers = Reviewer.all.filter(reviewer => not sheet.is_idle(reviewer))
   gaps = readers.map(reader => harshness_gap(sheet, reader, readers[0]) else panic("no chain"))
-  Reviewer.all.map(reviewer => {
+  added = Reviewer.all.map(reviewer => {
     if (readers.find(reviewer), mean(gaps)) is (some(at), some(middle)) {
       gaps[at] - middle
     } else {
       0
     }
   })
+
+  prove Reviewer.all.first_where(other => not sheet.is_idle(other)) == readers.first()
+  spec center = nearest(gaps.sum(), gaps.size)
+  prove every at, reader in readers { readers.find(reader) == at }
+  prove every at, reader in readers { added[Int(reader)] == gaps[at] - center }
+  prove every reviewer: Reviewer {
+    if sheet.is_idle(reviewer) { added[Int(reviewer)] == 0 }
+  }
+
+  prove if not readers.is_empty() { gaps[0] == 0 }
+  prove every reader in readers {
+    harshness_gap(sheet, reader, readers[0]) is some(gap)
+      and gap == added[Int(reader)] - added[Int(readers[0])]
+  }
+
+  prove added.sum() == readers.sum(reader => added[Int(reader)])
+  prove readers.sum(reader => added[Int(reader)]) == gaps.sum() - center * gaps.size by {
+    cases readers.size
+  }
+
+  added
 }
 
 // What to add to each reviewer's scores. Returns none if that would take comparing two reviewers
@@ -55,6 +118,14 @@ pub fn corrections(sheet: Sheet, method: Method) -> List<Tenths>? {
         not sheet.is_idle(a) and not sheet.is_idle(b) and not are_linked(sheet, a, b)
       }
     })
+
+  claim if result is some(added) {
+    match method {
+      :raw => added == [0; reviewer_count]
+      :leveled => levels_averages(added, sheet)
+      :overlaps => undoes_gaps(added, sheet)
+    }
+  }
 
   match method {
     :raw => Reviewer.all.map(_ => 0)

@@ -17,7 +17,20 @@ pub fn Sheet.has_scored(self, reviewer: Reviewer, file: Candidate) -> Bool {
   @score(reviewer, file) is not none
 }
 
+// How many scores a reviewer gave, and what they add up to.
+pub spec fn Sheet.count_by(self, reviewer: Reviewer) -> Int {
+  candidates().count(file => @has_scored(reviewer, file))
+}
+
+pub spec fn Sheet.total_by(self, reviewer: Reviewer) -> Int {
+  candidates().sum(file => Int(@score(reviewer, file) else 0))
+}
+
 pub fn Sheet.scores_by(self, reviewer: Reviewer) -> List<Score> {
+  claim result.size == @count_by(reviewer) and result.size <= candidate_count
+  claim result.sum(score => Int(score)) == @total_by(reviewer)
+  claim result.is_empty() == @is_idle(reviewer)
+
   candidates().filter_map(file => @score(reviewer, file))
 }
 
