@@ -11,6 +11,10 @@ pub data Outcome { added: List<Tenths>, standings: List<Standing> }
 // Returns none if the method refuses.
 pub fn decide(search: Search, method: Method) -> Outcome? {
   claim (result is none) == (corrections(search.sheet(), method) is none)
+  claim if result is some(outcome) {
+    outcome.added == corrections(search.sheet(), method)
+      and outcome.standings == rank(search.sheet(), outcome.added)
+  }
 
   sheet = search.sheet()
   added = try corrections(sheet, method)

@@ -134,21 +134,49 @@ pub fn corrections(sheet: Sheet, method: Method) -> List<Tenths>? {
   }
 }
 
+// The average of a file's scores, once each has had its own reviewer's correction added.
+pub spec fn final_score(sheet: Sheet, added: [Tenths], file: Candidate) -> Int {
+  opaque
+
+  require added.size == reviewer_count
+
+  total = Reviewer.all.sum(reviewer => if sheet.score(reviewer, file) is some(score) {
+    10 * score + added[Int(reviewer)]
+  } else {
+    0
+  })
+
+  nearest(total, Reviewer.all.count(reviewer => sheet.has_scored(reviewer, file)))
+}
+
 fn corrected_score(sheet: Sheet, added: [Tenths], file: Candidate) -> Tenths {
+  proved require added.size == reviewer_count
+  claim result == final_score(sheet, added, file)
+
   scores = Reviewer.all.filter_map(
     reviewer => sheet.score(reviewer, file).map(score => 10 * score + added[Int(reviewer)])
   )
   mean(scores) else panic("every file has a reader")
 }
 
+pub spec fn Standing.beats(self, other: Standing) -> Bool {
+  @score > other.score or (@score == other.score and @file < other.file)
+}
+
 // Every file, with the highest corrected score first. Ties go by the alphabet.
 pub fn rank(sheet: Sheet, added: [Tenths]) -> List<Standing> {
+  proved require added.size == reviewer_count
   claim result.size == candidate_count
   claim every file: Candidate {
     any standing in result { standing.file == file }
   }
 
   claim every at in 1..result.size { result[at - 1].score >= result[at].score }
+  claim every later in 0..result.size {
+    every earlier in 0..later { result[earlier].beats(result[later]) }
+  }
+
+  claim every standing in result { standing.score == final_score(sheet, added, standing.file) }
 
   standings =
     candidates().map(file => Standing { file, score: corrected_score(sheet, added, file) })

@@ -88,8 +88,27 @@ pub fn Search.sheet(self) -> Sheet {
   }
 }
 
+// Equal merits go by the alphabet, as equal scores do.
+pub spec fn Search.is_better(self, one: Candidate, other: Candidate) -> Bool {
+  @merits[one] > @merits[other] or (@merits[one] == @merits[other] and one < other)
+}
+
 // Every candidate, with the best first.
-pub fn Search.by_merit(self) -> List<Candidate> { candidates().sorted_by(file => -@merits[file]) }
+pub fn Search.by_merit(self) -> List<Candidate> {
+  claim result.size == candidate_count and every file: Candidate { result.has(file) }
+  claim every later in 0..result.size {
+    every earlier in 0..later { @is_better(result[earlier], result[later]) }
+  }
+
+  candidates().sorted_by(file => -@merits[file])
+}
 
 // The shortlist that the committee would choose if it could see merit.
-pub fn Search.deserving(self) -> List<Candidate> { @by_merit()[..shortlist_size] }
+pub fn Search.deserving(self) -> List<Candidate> {
+  claim result.size == shortlist_size and result.all_distinct(file => file)
+  claim every chosen in result {
+    every file: Candidate { result.has(file) or @is_better(chosen, file) }
+  }
+
+  @by_merit()[..shortlist_size]
+}
