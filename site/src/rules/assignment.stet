@@ -40,7 +40,8 @@ pub fn Assignment.pile(self, reviewer: Reviewer) -> List<Candidate> {
 }
 
 pub fn Assignment.readers(self, file: Candidate) -> List<Reviewer> {
-  claim not result.is_empty()
+  claim not result.is_empty() and result.all_distinct(reviewer => reviewer)
+  claim every reviewer: Reviewer { result.has(reviewer) == @reads(reviewer, file) }
 
   Reviewer.all.filter(reviewer => @reads(reviewer, file))
 }

@@ -10,6 +10,8 @@ pub data Outcome { added: List<Tenths>, standings: List<Standing> }
 
 // Returns none if the method refuses.
 pub fn decide(search: Search, method: Method) -> Outcome? {
+  claim never panics
+  claim terminates
   claim (result is none) == (corrections(search.sheet(), method) is none)
   claim if result is some(outcome) {
     outcome.added == corrections(search.sheet(), method)
@@ -52,6 +54,11 @@ pub fn Outcome.score_of(self, file: Candidate) -> Tenths { @standings[@place_of(
 
 // The deserving candidates who were left off, with the best first.
 pub fn Outcome.missed(self, search: Search) -> List<Candidate> {
+  claim every file: Candidate {
+    result.has(file)
+      == (search.deserving().has(file) and every standing in @shortlist() { standing.file != file })
+  }
+
   search.deserving().filter(file => not @is_shortlisted(file))
 }
 

@@ -1,6 +1,6 @@
 // The three ways to turn a score sheet into a ranking. They're given the sheet and nothing else.
 import ./chains { are_linked }
-import ./overlaps { harshness_gap }
+import ./overlaps { gap_limit, harshness_gap }
 import ./people { Candidate, Reviewer, candidate_count, candidates, reviewer_count }
 import ./sheet { Score, Sheet }
 import ./tenths { Tenths, mean, nearest }
@@ -15,11 +15,17 @@ pub data Standing { key file: Candidate, score: Tenths }
 
 pub fn average(scores: [Score]) -> Tenths? {
   claim (result is none) == scores.is_empty()
+  claim if result is some(middle) { 0 <= middle <= 1000 }
   claim if result is some(middle) {
     middle == nearest(10 * scores.sum(score => Int(score)), scores.size)
   }
 
   mean(scores.map(score => 10 * score))
+}
+
+// There's a correction for each reviewer, and none is large enough to overflow a sum.
+pub spec fn are_in_range(added: [Tenths]) -> Bool {
+  added.size == reviewer_count and every amount in added { amount.abs() <= 2 * gap_limit }
 }
 
 // Each reviewer's average is moved to the average of all the scores on the sheet.
@@ -34,7 +40,9 @@ pub spec fn levels_averages(added: [Tenths], sheet: Sheet) -> Bool {
 }
 
 fn leveling_corrections(sheet: Sheet) -> List<Tenths> {
+  claim never panics
   claim levels_averages(result, sheet)
+  claim are_in_range(result)
 
   piles = Reviewer.all.map(reviewer => sheet.scores_by(reviewer))
   scores = piles.flat_map(pile => pile)
@@ -75,7 +83,9 @@ pub spec fn undoes_gaps(added: [Tenths], sheet: Sheet) -> Bool {
 
 fn overlap_corrections(sheet: Sheet) -> List<Tenths> {
   proved require is_one_group(sheet)
+  claim never panics
   claim undoes_gaps(result, sheet)
+  claim are_in_range(result)
 
   readers = Reviewer.all.filter(reviewer => not sheet.is_idle(reviewer))
   gaps = readers.map(reader => harshness_gap(sheet, reader, readers[0]) else panic("no chain"))
@@ -89,6 +99,9 @@ fn overlap_corrections(sheet: Sheet) -> List<Tenths> {
 
   prove Reviewer.all.first_where(other => not sheet.is_idle(other)) == readers.first()
   spec center = nearest(gaps.sum(), gaps.size)
+  prove every gap in gaps { gap.abs() <= gap_limit }
+  prove gaps.sum().abs() <= gaps.size * gap_limit
+  prove center.abs() <= gap_limit by { cases gaps.size }
   prove every at, reader in readers { readers.find(reader) == at }
   prove every at, reader in readers { added[Int(reader)] == gaps[at] - center }
   prove every reviewer: Reviewer {
@@ -112,6 +125,8 @@ fn overlap_corrections(sheet: Sheet) -> List<Tenths> {
 // What to add to each reviewer's scores. Returns none if that would take comparing two reviewers
 // who have no chain of shared files between them.
 pub fn corrections(sheet: Sheet, method: Method) -> List<Tenths>? {
+  claim never panics
+  claim if result is some(added) { are_in_range(added) }
   claim (result is none)
     == (method is :overlaps and any a: Reviewer {
       any b: Reviewer {
@@ -149,8 +164,15 @@ pub spec fn final_score(sheet: Sheet, added: [Tenths], file: Candidate) -> Int {
   nearest(total, Reviewer.all.count(reviewer => sheet.has_scored(reviewer, file)))
 }
 
+pub spec fn can_rank(sheet: Sheet, added: [Tenths]) -> Bool {
+  are_in_range(added) and every file: Candidate {
+    any reviewer: Reviewer { sheet.has_scored(reviewer, file) }
+  }
+}
+
 fn corrected_score(sheet: Sheet, added: [Tenths], file: Candidate) -> Tenths {
-  proved require added.size == reviewer_count
+  proved require can_rank(sheet, added)
+  claim never panics
   claim result == final_score(sheet, added, file)
 
   scores = Reviewer.all.filter_map(
@@ -165,7 +187,8 @@ pub spec fn Standing.beats(self, other: Standing) -> Bool {
 
 // Every file, with the highest corrected score first. Ties go by the alphabet.
 pub fn rank(sheet: Sheet, added: [Tenths]) -> List<Standing> {
-  proved require added.size == reviewer_count
+  proved require can_rank(sheet, added)
+  claim never panics
   claim result.size == candidate_count
   claim every file: Candidate {
     any standing in result { standing.file == file }

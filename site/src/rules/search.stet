@@ -73,6 +73,11 @@ fn Search.score_if_read(self, reviewer: Reviewer, file: Candidate) -> Score? {
 
 // The sheet has a score for each reading, and no others.
 pub fn Search.sheet(self) -> Sheet {
+  claim never panics
+  claim every file: Candidate {
+    any reviewer: Reviewer { result.has_scored(reviewer, file) }
+  }
+
   claim every file: Candidate {
     every reviewer: Reviewer {
       if @assignment.reads(reviewer, file) {
