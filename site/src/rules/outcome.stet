@@ -1,9 +1,12 @@
 // What the committee decides, and how that compares with the truth.
+import ./chains { are_linked }
 import ./overlaps { gap_is_exact, harshness_gap }
-import ./people { Candidate, Reviewer, shortlist_size }
-import ./ranking { Method, Standing, corrections, rank }
+import ./people { Candidate, Reviewer, reviewer_count, shortlist_size }
+import ./ranking { Method, Standing, corrections, final_score, rank, undoes_gaps }
 import ./search { Search }
-import ./tenths { Tenths }
+import ./tenths { Tenths, nearest }
+
+part promise
 
 // `added` has the correction to each reviewer's scores.
 pub data Outcome { added: List<Tenths>, standings: List<Standing> }
