@@ -107,12 +107,26 @@ pub fn Assignment.apply(edit self, reading: Reading, change: Change) {
 
 // Sends each of two files to the other's readers.
 pub fn Assignment.swap(edit self, first: Candidate, second: Candidate) {
+  claim every file: Candidate {
+    every reviewer: Reviewer {
+      @reads(reviewer, file) == (old self).reads(
+        reviewer,
+        if file == first { second } else if file == second { first } else { file },
+      )
+    }
+  }
+
   @ticks.swap(first, second)
 }
 
 // Sends each file to the readers that `places[file]` has now.
 pub fn Assignment.redealt(self, places: [Candidate]) -> Assignment {
   require places.size == candidate_count
+  claim every file: Candidate {
+    every reviewer: Reviewer {
+      result.reads(reviewer, file) == @reads(reviewer, places[file])
+    }
+  }
 
   var redealt = copy self
   for file, place in places { redealt.ticks[file] = @ticks[place] }

@@ -3,6 +3,10 @@ import ./people { Candidate, Reviewer, candidate_count, candidates, reviewer_cou
 import ./sheet { Sheet }
 
 pub fn shared_files(sheet: Sheet, a: Reviewer, b: Reviewer) -> List<Candidate> {
+  claim every file: Candidate {
+    result.has(file) == (sheet.has_scored(a, file) and sheet.has_scored(b, file))
+  }
+
   candidates().filter(file => sheet.has_scored(a, file) and sheet.has_scored(b, file))
 }
 
@@ -36,6 +40,21 @@ pub fn find_chain(sheet: Sheet, from: Reviewer, to: Reviewer) -> List<Reviewer>?
     }
   }
 
+  claim if result is some(chain) {
+    chain.size
+      == if from == to {
+        1
+      } else if share_a_file(sheet, from, to) {
+        2
+      } else if any via: Reviewer {
+        share_a_file(sheet, from, via) and share_a_file(sheet, via, to)
+      } {
+        3
+      } else {
+        4
+      }
+  }
+
   if from == to { return [from] }
   if share_a_file(sheet, from, to) { return [from, to] }
   for via in Reviewer.all {
@@ -55,6 +74,8 @@ pub fn find_chain(sheet: Sheet, from: Reviewer, to: Reviewer) -> List<Reviewer>?
 }
 
 pub fn are_linked(sheet: Sheet, a: Reviewer, b: Reviewer) -> Bool {
+  claim if a == b { result } else if result { not sheet.is_idle(a) and not sheet.is_idle(b) }
+
   find_chain(sheet, a, b) is not none
 }
 
@@ -68,10 +89,56 @@ pub proof fn any_chain_links(sheet: Sheet, chain: [Reviewer], from: Reviewer, to
   }
 }
 
+// Nor is any chain shorter than the one that's found.
+pub proof fn no_chain_is_shorter(sheet: Sheet, chain: [Reviewer], from: Reviewer, to: Reviewer) {
+  require is_chain(sheet, chain, from, to)
+  claim if find_chain(sheet, from, to) is some(found) { found.size <= chain.size }
+}
+
+// Two reviewers who are each linked to a third are linked to each other.
+proof fn links_meet(sheet: Sheet, hub: Reviewer, a: Reviewer, b: Reviewer) {
+  claim if are_linked(sheet, hub, a) and are_linked(sheet, hub, b) { are_linked(sheet, a, b) }
+
+  if (find_chain(sheet, hub, a), find_chain(sheet, hub, b)) is (some(back), some(onward)) {
+    any_chain_links(sheet, back.reversed() + onward[1..], a, b)
+  }
+}
+
+// Two reviewers are in the same group just when a chain joins them, and nobody is in two groups.
+spec fn are_split_by_chains(found: [List<Reviewer>], sheet: Sheet) -> Bool {
+  every i, one in found {
+    not one.is_empty() and every a in one {
+      not sheet.is_idle(a)
+        and every b: Reviewer { one.has(b) == are_linked(sheet, a, b) }
+        and every earlier in 0..i { not found[earlier].has(a) }
+    }
+  }
+}
+
 // The reviewers who have read anything, in groups that have no chain between them.
 pub fn groups(sheet: Sheet) -> List<List<Reviewer>> {
+  claim every reviewer: Reviewer {
+    sheet.is_idle(reviewer) or any group in result { group.has(reviewer) }
+  }
+
+  claim are_split_by_chains(result, sheet)
+
+  prove every hub: Reviewer, a: Reviewer, b: Reviewer {
+    if are_linked(sheet, hub, a) and are_linked(sheet, hub, b) { are_linked(sheet, a, b) }
+  } by {
+    links_meet(sheet, hub, a, b)
+  }
+
+  prove every a: Reviewer { are_linked(sheet, a, a) }
+  prove every a: Reviewer, b: Reviewer { are_linked(sheet, a, b) == are_linked(sheet, b, a) }
+
   var found = List<List<Reviewer>>()
-  for reviewer in Reviewer.all {
+  for at, reviewer in Reviewer.all {
+    invariant are_split_by_chains(found, sheet)
+    invariant every done in Reviewer.all[..at] {
+      sheet.is_idle(done) or any group in found { group.has(done) }
+    }
+
     if sheet.is_idle(reviewer) or found.any(group => group.has(reviewer)) { continue }
     found.push(Reviewer.all.filter(other => are_linked(sheet, reviewer, other)))
   }

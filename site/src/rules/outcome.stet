@@ -50,10 +50,16 @@ pub fn Outcome.is_shortlisted(self, file: Candidate) -> Bool {
 
 // Places count from 1.
 pub fn Outcome.place_of(self, file: Candidate) -> Int {
+  claim 1 <= result <= @standings.size and @standings[result - 1].file == file
+
   1 + (@standings.find_where(standing => standing.file == file) else panic("every file is ranked"))
 }
 
-pub fn Outcome.score_of(self, file: Candidate) -> Tenths { @standings[@place_of(file) - 1].score }
+pub fn Outcome.score_of(self, file: Candidate) -> Tenths {
+  claim @standings.has(Standing { file, score: result })
+
+  @standings[@place_of(file) - 1].score
+}
 
 // The deserving candidates who were left off, with the best first.
 pub fn Outcome.missed(self, search: Search) -> List<Candidate> {
@@ -67,6 +73,13 @@ pub fn Outcome.missed(self, search: Search) -> List<Candidate> {
 
 // The candidates who tied for the last place, and lost it to the alphabet.
 pub fn Outcome.lost_the_tie(self) -> List<Candidate> {
+  require @standings.size >= shortlist_size
+  claim every file: Candidate {
+    result.has(file) == any at in shortlist_size..@standings.size {
+      @standings[at].file == file and @standings[at].score == @standings[shortlist_size - 1].score
+    }
+  }
+
   last_score = @standings[shortlist_size - 1].score
   @standings[shortlist_size..]
     .filter(standing => standing.score == last_score)
