@@ -1,4 +1,4 @@
-import test_tabs { css, open_tab }
+import test_tabs { BrowserTab, css, open_tab }
 import ../desk/steps { card, choose, pile, shown }
 
 with test_tabs
@@ -11,6 +11,7 @@ test "there's no shortlist until a chain joins everyone, and then it's the right
   expect tab.name_of(card("marsh", "Ada")) == "Ada, 57 from Marsh, shared with Stone"
   choose(tab, "brook", "Cleo", "Share with Vale")
   expect shown(tab, ".no-shortlist li") == "Stone Marsh, Brook Vale"
+  expect tab.has_text(css(".no-shortlist"), "joins these 2 groups")
   expect shown(tab, ".correction") == "uncorrected, uncorrected, uncorrected, uncorrected"
   choose(tab, "marsh", "Bao", "Share with Brook")
   expect shown(tab, ".shortlist li")
@@ -22,10 +23,65 @@ test "there's no shortlist until a chain joins everyone, and then it's the right
   expect shown(tab, ".tally") == "No fair answer"
 }
 
+// Reads numbers such as "57" and "−7.5 each", in tenths.
+fn tenths(tab: BrowserTab, selector: Str) -> List<Int> {
+  tab.texts(css("#desk {selector}")).map(text => {
+    number = text.replace("−", "-").replace(" each", "").to_float() else panic("not a number")
+    (10.0 * number).round().to_int() else panic("too large")
+  })
+}
+
+// The scores on one reviewer's cards, by name.
+fn cards(tab: BrowserTab, reviewer: Str) -> Map<Text, Int> {
+  scores = tenths(tab, ".pile.by-{reviewer} .file b")
+  var found = Map<Text, Int>()
+  for at, name in tab.texts(css(".pile.by-{reviewer} .file .name")) { found[name] = scores[at] }
+  found
+}
+
+test "with taste, the corrections and the shortlist follow from the scores on the cards" {
+  tab = open_tab("/")
+  choose(tab, "stone", "Ada", "Share with Marsh")
+  choose(tab, "marsh", "Bao", "Share with Brook")
+  choose(tab, "brook", "Cleo", "Share with Vale")
+  tab.type(css("#desk [aria-label='Personal taste']"), "10")
+  piles = ["stone", "marsh", "brook", "vale"].map(reviewer => cards(tab, reviewer))
+  added = tenths(tab, ".correction")
+  expect added != [120, -70, 50, -100]
+
+  // On a thin chain, each shared file's two corrected scores agree.
+  var corrected = Map<Text, Int>()
+  for at, scores in piles {
+    for name, score in scores {
+      if corrected.get(name) is some(earlier) { expect score + added[at] == earlier }
+      corrected[name] = score + added[at]
+    }
+  }
+
+  best = corrected.keys().sorted_by(name => (-corrected[name], name))[..6]
+  expect shown(tab, ".shortlist .tag") == best.join(", ")
+  expect tenths(tab, ".shortlist li b") == best.map(name => corrected[name])
+}
+
+test "a file with three readers names them all, on its cards and on the shortlist" {
+  tab = open_tab("/")
+  tab.click(css("#desk button", text: "Raw scores"))
+  choose(tab, "stone", "Femi", "Share with Marsh")
+  choose(tab, "stone", "Femi", "Share with Vale")
+  expect tab.name_of(card("marsh", "Femi")) == "Femi, 82 from Marsh, shared with Stone and Vale"
+  expect ["stone", "marsh", "brook", "vale"].map(
+    reader => tab.count(css(".pile.by-marsh .clips .by-{reader}"))
+  ) == [1, 0, 0, 1]
+
+  // Femi gets 63, 82 and 85.
+  expect tab.texts(css("#desk .shortlist li"))[1] == "Femi Stone Marsh Vale 76.7"
+}
+
 test "neither raw scores nor leveling finds the right six" {
   tab = open_tab("/")
   tab.click(css("#desk button", text: "Raw scores"))
   expect shown(tab, ".shortlist .tag") == "Priya, Dev, Nia, Xavi, Bao, Femi"
+  expect shown(tab, ".correction") == "uncorrected, uncorrected, uncorrected, uncorrected"
   expect shown(tab, ".file.deserving .name") == "Femi, Ines, Kofi, Uma, Sami, Priya"
   tab.click(css("#desk button", text: "Level the averages"))
   expect shown(tab, ".shortlist .tag") == "Sami, Nia, Priya, Gita, Bao, Dev"
