@@ -23,6 +23,28 @@ test "a drag shares a file, and the same drag again is refused" {
   expect shown(tab, ".workload") == "24 readings" and tab.is_disabled("Undo")
 }
 
+test "while a file is held, every pile that has it says so" {
+  tab = open_tab("/")
+  tab.drag(card("stone", "Ada"), css(".pile.by-marsh"))
+  pick_up_ada(tab)
+  expect shown(tab, ".correction") == "has this file, has this file, uncorrected, uncorrected"
+  expect shown(tab, ".open .reviewer") == "Brook, Vale"
+  tab.pointer_up()
+}
+
+test "the harsh reviewers frown, and the generous ones smile" {
+  tab = open_tab("/")
+
+  // A mouth is "M x y q dx dy …", and it frowns if it bends upward.
+  frowns = Reviewer.all.map(reviewer => {
+    mouth = tab.attribute(css(".pile.by-{reviewer.name} .face path:last-child"), "d")
+      else panic("no mouth")
+    mouth.words().list()[5].starts_with("-")
+  })
+
+  expect frowns == [true, false, true, false]
+}
+
 test "a drag can move a file instead" {
   tab = open_tab("/")
   tab.click("Drag to move")

@@ -12,6 +12,11 @@ test "every guess fits until a file is shared, and then only the true one does" 
   tab.click("Marsh reads Ada’s file too")
   expect tab.is_visible("That can’t be right. It puts Ada 15 points away from herself.")
   expect tab.texts(css("#guessing .shared")) == ["Ada 42", "Ada 57"]
+  tab.type("Your guess", "20")
+  expect tab.is_visible("That can’t be right. It puts Ada 1 point away from herself.")
+  tab.type("Your guess", "-19")
+  expect tab.is_visible("Stone marks 19 higher than Marsh")
+  expect tab.is_visible("That can’t be right. It puts Ada 38 points away from herself.")
   tab.type("Your guess", "19")
   expect tab.is_visible("Stone marks 19 lower than Marsh")
   expect tab.is_visible("That fits every score, and no other guess does.")

@@ -28,6 +28,19 @@ test "Stone's harshness costs Ines her interview, and then Uma" {
   expect tab.texts(css("#harshness .lane.by-stone .deserving")) == ["Ines", "Uma"]
 }
 
+test "everyone who loses a tie is named, and only a full six is marked perfect" {
+  tab = open_tab("/")
+  expect tab.count(css("#harshness .perfect")) == 1
+  expect tab.texts(css("#harshness .remarks")) == ["Everyone here deserves it."]
+
+  // Ines's 69 and Nia's 61 both become Dev's 63.
+  set_harshness(tab, "stone", 6)
+  set_harshness(tab, "marsh", -2)
+  expect tab.texts(css("#harshness .tie"))
+    == ["Ines and Nia tied for sixth, and lost to the alphabet."]
+  expect tab.count(css("#harshness .perfect")) == 0
+}
+
 test "generosity does harm too, and equal harshness does none" {
   tab = open_tab("/")
   set_harshness(tab, "vale", -15)

@@ -47,6 +47,7 @@ test "a plan can be put on the desk, whose own row follows each change" {
   expect results(tab, 6) == results(tab, 3)
   choose(tab, "stone", "Ada", "Share with Vale")
   expect not results(tab, 6).ends_with("No chain")
+  expect tab.texts(css(".results tbody tr"))[6].starts_with("Your desk As you left it, above 49 ")
   tab.click("Undo")
   tab.click("Undo")
   expect results(tab, 6) == results(tab, 0)
