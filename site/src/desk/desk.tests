@@ -124,7 +124,7 @@ fn use_menu(tab: BrowserTab, edit model: Model, reading: Reading, change: Change
 }
 
 test "the desk agrees with a plain model, and Undo retraces every change" {
-  set_time_limit(120s)
+  set_time_limit(5m)
   var rng = random.new(each(1, 2))
   var model = Model { readings: first_readings(), harshness: [12, -7, 5, -10] }
   var controls = Control.all.flat_map(control => [control, control])

@@ -4,6 +4,7 @@ import ./steps { card, choose, shown }
 with test_tabs
 
 test "only reviewers with a chain between them get an estimate" {
+  set_time_limit(120s)
   tab = open_tab("/")
   choose(tab, "stone", "Ada", "Share with Marsh")
   choose(tab, "marsh", "Bao", "Share with Brook")
@@ -20,6 +21,7 @@ test "only reviewers with a chain between them get an estimate" {
 }
 
 test "the essay's chain from Stone to Vale names both go-betweens, in order" {
+  set_time_limit(120s)
   tab = open_tab("/")
   choose(tab, "stone", "Ada", "Share with Marsh")
   choose(tab, "marsh", "Bao", "Share with Brook")
@@ -33,6 +35,7 @@ test "the essay's chain from Stone to Vale names both go-betweens, in order" {
 }
 
 test "with taste, the estimate follows the two visible scores and not the truth" {
+  set_time_limit(120s)
   tab = open_tab("/")
   choose(tab, "stone", "Ada", "Share with Marsh")
   tab.type(css("#desk [aria-label='Personal taste']"), "10")
@@ -44,6 +47,7 @@ test "with taste, the estimate follows the two visible scores and not the truth"
 }
 
 test "an arc joins the two reviewers who share files" {
+  set_time_limit(120s)
   tab = open_tab("/")
   choose(tab, "marsh", "Bao", "Share with Vale")
   expect shown(tab, ".links .tag") == "Bao"

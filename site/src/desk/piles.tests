@@ -11,6 +11,7 @@ fn pick_up_ada(tab: BrowserTab) {
 }
 
 test "a drag shares a file, and the same drag again is refused" {
+  set_time_limit(120s)
   tab = open_tab("/")
   tab.drag(card("stone", "Ada"), css(".pile.by-marsh .face"))
   tab.drag(card("stone", "Ada"), css(".pile.by-marsh"))
@@ -24,6 +25,7 @@ test "a drag shares a file, and the same drag again is refused" {
 }
 
 test "while a file is held, every pile that has it says so" {
+  set_time_limit(120s)
   tab = open_tab("/")
   tab.drag(card("stone", "Ada"), css(".pile.by-marsh"))
   pick_up_ada(tab)
@@ -33,6 +35,7 @@ test "while a file is held, every pile that has it says so" {
 }
 
 test "the harsh reviewers frown, and the generous ones smile" {
+  set_time_limit(120s)
   tab = open_tab("/")
 
   // A mouth is "M x y q dx dy …", and it frowns if it bends upward.
@@ -46,6 +49,7 @@ test "the harsh reviewers frown, and the generous ones smile" {
 }
 
 test "a drag can move a file instead" {
+  set_time_limit(120s)
   tab = open_tab("/")
   tab.click("Drag to move")
   tab.drag(card("stone", "Ines"), css(".pile.by-vale"))
@@ -54,6 +58,7 @@ test "a drag can move a file instead" {
 }
 
 test "a drag that's called off changes nothing" {
+  set_time_limit(120s)
   tab = open_tab("/")
   pick_up_ada(tab)
   tab.press("escape")
@@ -71,6 +76,7 @@ test "a drag that's called off changes nothing" {
 }
 
 test "sliding down a card's menu doesn't drag the card" {
+  set_time_limit(120s)
   tab = open_tab("/")
   tab.click(card("stone", "Ada"))
   tab.hover("Share with Marsh")
@@ -81,6 +87,7 @@ test "sliding down a card's menu doesn't drag the card" {
 }
 
 test "on a phone, a finger rests on a file to drag it" {
+  set_time_limit(120s)
   is_interrupted = each(false, true)
   tab = open_tab("/")
   tab.resize(390, 800)

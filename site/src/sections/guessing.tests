@@ -3,6 +3,7 @@ import test_tabs { css, open_tab }
 with test_tabs
 
 test "every guess fits until a file is shared, and then only the true one does" {
+  set_time_limit(120s)
   tab = open_tab("/")
   for guess in ["-22", "19", "4"] {
     tab.type("Your guess", guess)
@@ -25,6 +26,7 @@ test "every guess fits until a file is shared, and then only the true one does" 
 }
 
 test "the thread joins Ada's two marks" {
+  set_time_limit(120s)
   tab = open_tab("/")
   tab.click("Marsh reads Ada’s file too")
   marks = tab.bounding_boxes(css("#guessing .shared"))

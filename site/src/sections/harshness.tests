@@ -9,6 +9,7 @@ fn set_harshness(tab: BrowserTab, reviewer: Str, harshness: Int) {
 fn invited(tab: BrowserTab) -> Text { tab.texts(css("#harshness .shortlist .tag")).join(" ") }
 
 test "Stone's harshness costs Ines her interview, and then Uma" {
+  set_time_limit(120s)
   tab = open_tab("/")
   expect invited(tab) == "Femi Uma Kofi Ines Priya Sami"
   expect tab.texts(css("#harshness .tally")) == ["6 of the best 6"]
@@ -29,6 +30,7 @@ test "Stone's harshness costs Ines her interview, and then Uma" {
 }
 
 test "everyone who loses a tie is named, and only a full six is marked perfect" {
+  set_time_limit(120s)
   tab = open_tab("/")
   expect tab.count(css("#harshness .perfect")) == 1
   expect tab.texts(css("#harshness .remarks")) == ["Everyone here deserves it."]
@@ -42,6 +44,7 @@ test "everyone who loses a tie is named, and only a full six is marked perfect" 
 }
 
 test "generosity does harm too, and equal harshness does none" {
+  set_time_limit(120s)
   tab = open_tab("/")
   set_harshness(tab, "vale", -15)
   expect invited(tab) == "Priya Dev Femi Uma Kofi Xavi"
@@ -55,6 +58,7 @@ fn middle_of(tab: BrowserTab, selector: Str, text: Str) -> F64 {
 }
 
 test "a stem runs from merit to score, and the line parts those invited from the rest" {
+  set_time_limit(120s)
   tab = open_tab("/")
   tab.set_reduced_motion(true)
   set_harshness(tab, "stone", 10)

@@ -3,6 +3,7 @@ import test_tabs { css, open_tab }
 with test_tabs
 
 test "leveling mends a harsh reviewer's scores when the piles are even" {
+  set_time_limit(120s)
   tab = open_tab("/")
   expect tab.texts(css("#leveling .tally")) == ["4 of the best 6"]
   tab.click(css("#leveling button", text: "Level the averages"))
@@ -12,6 +13,7 @@ test "leveling mends a harsh reviewer's scores when the piles are even" {
 }
 
 test "leveling throws out five of a fair reviewer's six stars" {
+  set_time_limit(120s)
   tab = open_tab("/")
   tab.type("Stone’s pile", "6")
   tab.type(css("#leveling .by-stone input"), "0")

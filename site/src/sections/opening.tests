@@ -3,6 +3,7 @@ import test_tabs { css, open_tab }
 with test_tabs
 
 test "Ines's fate depends on her reader" {
+  set_time_limit(120s)
   tab = open_tab("/")
   for (reader, fate) in [
     ("Stone", "57, 13th of 24, Rejected"),

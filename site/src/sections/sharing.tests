@@ -4,6 +4,7 @@ import ../desk/steps { card, choose, pile, shown }
 with test_tabs
 
 test "there's no shortlist until a chain joins everyone, and then it's the right one" {
+  set_time_limit(120s)
   tab = open_tab("/")
   expect shown(tab, ".no-shortlist li") == "Stone, Marsh, Brook, Vale"
   choose(tab, "stone", "Ada", "Share with Marsh")
@@ -40,6 +41,7 @@ fn cards(tab: BrowserTab, reviewer: Str) -> Map<Text, Int> {
 }
 
 test "with taste, the corrections and the shortlist follow from the scores on the cards" {
+  set_time_limit(120s)
   tab = open_tab("/")
   choose(tab, "stone", "Ada", "Share with Marsh")
   choose(tab, "marsh", "Bao", "Share with Brook")
@@ -64,6 +66,7 @@ test "with taste, the corrections and the shortlist follow from the scores on th
 }
 
 test "a file with three readers names them all, on its cards and on the shortlist" {
+  set_time_limit(120s)
   tab = open_tab("/")
   tab.click(css("#desk button", text: "Raw scores"))
   choose(tab, "stone", "Femi", "Share with Marsh")
@@ -78,6 +81,7 @@ test "a file with three readers names them all, on its cards and on the shortlis
 }
 
 test "neither raw scores nor leveling finds the right six" {
+  set_time_limit(120s)
   tab = open_tab("/")
   tab.click(css("#desk button", text: "Raw scores"))
   expect shown(tab, ".shortlist .tag") == "Priya, Dev, Nia, Xavi, Bao, Femi"
@@ -89,6 +93,7 @@ test "neither raw scores nor leveling finds the right six" {
 }
 
 test "the menu won't give anyone a file twice, or leave one unread" {
+  set_time_limit(120s)
   tab = open_tab("/")
   tab.click(card("stone", "Ada"))
   expect tab.is_disabled("Take it off this pile")
@@ -131,6 +136,7 @@ test "Reset, Undo and a plan all leave the committee as the reader set it" {
 }
 
 test "a naive shortlist owns up to its assumption, until a chain joins everyone" {
+  set_time_limit(120s)
   tab = open_tab("/")
   tab.click(css("#desk button", text: "Raw scores"))
   expect tab.has_text(css(".assumption"), "the reviewers are equally harsh")
