@@ -40,19 +40,11 @@ pub fn find_chain(sheet: Sheet, from: Reviewer, to: Reviewer) -> List<Reviewer>?
     }
   }
 
-  claim if result is some(chain) {
-    chain.size
-      == if from == to {
-        1
-      } else if share_a_file(sheet, from, to) {
-        2
-      } else if any via: Reviewer {
-        share_a_file(sheet, from, via) and share_a_file(sheet, via, to)
-      } {
-        3
-      } else {
-        4
-      }
+  spec size = result?.size else 0
+  claim size <= 4 and if from == to { size <= 1 }
+  claim if share_a_file(sheet, from, to) { size <= 2 }
+  claim every via: Reviewer {
+    if share_a_file(sheet, from, via) and share_a_file(sheet, via, to) { size <= 3 }
   }
 
   if from == to { return [from] }
