@@ -53,6 +53,11 @@ pub fn find_chain(sheet: Sheet, from: Reviewer, to: Reviewer) -> List<Reviewer>?
     if share_a_file(sheet, from, via) and share_a_file(sheet, via, to) { return [from, via, to] }
   }
 
+  // No single go-between will do.
+  prove every via: Reviewer {
+    not (share_a_file(sheet, from, via) and share_a_file(sheet, via, to))
+  }
+
   for first in Reviewer.all {
     if not share_a_file(sheet, from, first) { continue }
     for second in Reviewer.all {

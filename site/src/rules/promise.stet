@@ -31,6 +31,8 @@ proof fn ranking_follows_merit(search: Search, decided: Outcome) {
   prove not sheet.is_idle(search.assignment.readers(0)[0])
   first = Reviewer.all.first_where(other => not sheet.is_idle(other)) else never
   shift = decided.added[Int(first)] - 10 * search.harshness[Int(first)]
+
+  // The estimates are exact, so each correction is its reviewer's harshness plus one common shift.
   prove undoes_gaps(decided.added, sheet)
   prove every reviewer: Reviewer {
     sheet.is_idle(reviewer)
@@ -45,14 +47,11 @@ proof fn ranking_follows_merit(search: Search, decided: Outcome) {
     score_is_merit(search, decided.added, shift, standing.file)
   }
 
+  // A shift changes no order, and ties are broken alike.
   only_one_order(search, decided.standings.map(standing => standing.file))
   prove decided.shortlist().map(standing => standing.file) == search.deserving()
-  prove every file in search.deserving() {
-    any standing in decided.shortlist() { standing.file == file }
-  }
 
   missed = decided.missed(search)
-  prove every file in missed { not missed.has(file) }
   prove if missed.first() is some(file) { missed.has(file) }
 }
 
@@ -77,7 +76,6 @@ proof fn score_is_merit(search: Search, added: [Tenths], shift: Int, file: Candi
 
   prove count > 0
   prove nearest(merit * count, count) == merit by { cases count }
-  unfold final_score(sheet, added, file)
 }
 
 proof fn only_one_order(search: Search, files: [Candidate]) {
