@@ -65,3 +65,14 @@ test "the bars are as long as their numbers say" {
   track = tab.bounding_boxes(css("#planning .track"))[3]
   expect (tab.bounding_boxes(css("#planning .bar"))[3].height / track.height - 0.7).abs() < 0.01
 }
+
+test "a plan that fails one committee in 300 isn't shown as fair" {
+  set_time_limit(120s)
+  tab = open_tab("/")
+  tab.type(css("#planning input"), "1")
+  rotating_pairs = results(tab, 4)
+  tab.click(css(".result[aria-label^='Rotating pairs, Use shared files']"))
+  expect tab.texts(css("#planning .lineup li"))[..8].join(", ")
+    == "Femi 100%, Uma 100%, Kofi 100%, Ines 100%, Priya 100%, Sami 99%, Dev 1%, Nia 0%"
+  expect rotating_pairs == "5.0 5.7 5.9"
+}
