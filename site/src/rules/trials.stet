@@ -2,7 +2,7 @@
 import random { Rng }
 import ./assignment { Assignment }
 import ./outcome { decide }
-import ./people { Candidate, candidate_count, candidates }
+import ./people { Candidate, candidate_count, candidates, shortlist_size }
 import ./ranking { Method }
 import ./search { Search, Taste, max_harshness }
 import ./story
@@ -19,6 +19,9 @@ pub type Committee { search: Search, order: List<Candidate> }
 
 // How many of the committees invited each candidate.
 pub data Tally { committees: Int, interviews: List<Int> }
+  where committees > 0
+    and interviews.size == candidate_count
+    and interviews.all(count => 0 <= count <= committees)
 
 // They're the same on every visit, so that the essay can quote their results.
 pub fn invent_committees(count: Size) -> List<Committee> {
@@ -62,11 +65,27 @@ pub fn run_trials(
 
 // How many of the best six a committee invited, on average.
 pub fn Tally.found(self) -> Tenths {
+  spec best = story.hidden_harshness().deserving()
+  claim (result * @committees - 10 * best.sum(file => @interviews[file])).abs() < @committees
+
+  // A plan gets full marks just when no committee passed over any of them.
+  claim (result == 10 * shortlist_size) == every file in best { @interviews[file] == @committees }
+
   deserving = story.hidden_harshness().deserving()
   divide_rounded(10 * deserving.sum(file => @interviews[file]), @committees)
 }
 
 // Each candidate's chance of an interview, as a percentage.
 pub fn Tally.chances(self) -> List<Int> {
+  claim result.size == candidate_count
+  claim every file, count in @interviews {
+    (result[file] * @committees - 100 * count).abs() < @committees
+  }
+
+  // Someone looks certain, or hopeless, just when every committee agreed.
+  claim every file, count in @interviews {
+    (result[file] == 100) == (count == @committees) and (result[file] == 0) == (count == 0)
+  }
+
   @interviews.map(count => divide_rounded(100 * count, @committees))
 }
