@@ -63,6 +63,18 @@ pub fn run_trials(
   Tally { committees: committees.size, interviews }
 }
 
+// Rounds an average on a scale from 0 to `top`, but never onto either end, since those are read as
+// "never" and "always".
+fn round_inside(total: Int, count: Int, top: Int) -> Int {
+  require count > 0 and top > 1 and 0 <= total <= top * count
+  claim (result * count - total).abs() < count
+  claim (result == 0) == (total == 0) and (result == top) == (total == top * count)
+
+  if total == 0 { return 0 }
+  if total == top * count { return top }
+  divide_rounded(total, count).clamp(1, top - 1)
+}
+
 // How many of the best six a committee invited, on average.
 pub fn Tally.found(self) -> Tenths {
   spec best = story.hidden_harshness().deserving()
@@ -72,7 +84,19 @@ pub fn Tally.found(self) -> Tenths {
   claim (result == 10 * shortlist_size) == every file in best { @interviews[file] == @committees }
 
   deserving = story.hidden_harshness().deserving()
-  divide_rounded(10 * deserving.sum(file => @interviews[file]), @committees)
+  proof full_sum(deserving, @interviews, @committees)
+  round_inside(10 * deserving.sum(file => @interviews[file]), @committees, 10 * shortlist_size)
+}
+
+// Some files' counts reach their largest possible sum only if each count is at its largest.
+proof fn full_sum(files: [Candidate], counts: [Int], most: Int) {
+  require counts.size == candidate_count and every count in counts { count <= most }
+
+  spec total = files.sum(file => counts[file])
+  claim total <= files.size * most
+  claim (total == files.size * most) == every file in files { counts[file] == most }
+
+  if not files.is_empty() { full_sum(files[..files.size - 1], counts, most) }
 }
 
 // Each candidate's chance of an interview, as a percentage.
@@ -87,5 +111,5 @@ pub fn Tally.chances(self) -> List<Int> {
     (result[file] == 100) == (count == @committees) and (result[file] == 0) == (count == 0)
   }
 
-  @interviews.map(count => divide_rounded(100 * count, @committees))
+  @interviews.map(count => round_inside(100 * count, @committees, 100))
 }

@@ -33,7 +33,8 @@ pub view Closing() {
         "for that file. “Use shared files” finds the differences in harshness that best fit the "
         "visible scores, by least squares. Files are ranked to a tenth of a point, and ties go by "
         "the alphabet. In the invented committees, every harshness from −{max_harshness} to "
-        "{max_harshness} is equally likely."
+        "{max_harshness} is equally likely, and their results are never rounded to 0%, 100% or a "
+        "perfect 6.0."
       </p>
       <p>
         <b>"What it leaves out. "</b>
