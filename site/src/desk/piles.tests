@@ -98,3 +98,15 @@ test "on a phone, a finger rests on a file to drag it" {
   expect shown(tab, ".held") == ""
   expect tab.count(card("vale", "Ada")) == if is_interrupted { 0 } else { 1 }
 }
+
+test "a pile goes dark when it's scrolled out from under a held file" {
+  set_time_limit(120s)
+  tab = open_tab("/")
+  pick_up_ada(tab)
+  tab.scroll_by(css(".pile.by-brook"), 0.0, 300.0)
+  wait(100ms)
+  lit = shown(tab, ".target .reviewer")
+  tab.pointer_up()
+  expect shown(tab, ".workload") == "24 readings"
+  expect lit == ""
+}
