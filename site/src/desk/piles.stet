@@ -70,6 +70,10 @@ pub view Piles(gesture: Gesture, added: List<Tenths>?) {
       reading == old @held and (gesture, change) is (:share, :share(_)) | (:move, :move(_))
     }
 
+    // The file goes to the pile that the reader saw lit, and stays put if none was.
+    claim (desk.reassign called) == (old @held is not none and old @target is not none)
+    claim before desk.reassign(_, change) { change is :share(to) | :move(to) and to == old @target }
+
     // The page may have scrolled since the pointer last moved.
     aim()
     if (@held, @target) is (some(reading), some(to)) { desk.reassign(reading, gesture.toward(to)) }
