@@ -74,8 +74,6 @@ pub view Piles(gesture: Gesture, added: List<Tenths>?) {
     claim (desk.reassign called) == (old @held is not none and old @target is not none)
     claim before desk.reassign(_, change) { change is :share(to) | :move(to) and to == old @target }
 
-    // The page may have scrolled since the pointer last moved.
-    aim()
     if (@held, @target) is (some(reading), some(to)) { desk.reassign(reading, gesture.toward(to)) }
     let_go()
   }
@@ -83,6 +81,16 @@ pub view Piles(gesture: Gesture, added: List<Tenths>?) {
   fn let_go() {
     @held = none
     @target = none
+  }
+
+  // The piles can move under a pointer that's still, as when the page scrolls.
+  task keep_aiming {
+    run while @held is not none
+
+    loop {
+      _ = await Window.next_frame()
+      aim()
+    }
   }
 
   task cancel_on_escape {
