@@ -26,3 +26,11 @@ test "leveling throws out five of a fair reviewer's six stars" {
   ]
   expect tab.name_of(css("#leveling .plotted", text: "Uma")) == "Uma: merit 73, score 57"
 }
+
+test "the score of someone who was passed over can be read without a mouse" {
+  set_time_limit(120s)
+  tab = open_tab("/")
+  tab.press_in(css("#leveling .by-stone input"), "tab")
+  tab.press("enter")
+  expect tab.has_text(css("#leveling figure"), "Ines Stone 69 57")
+}
