@@ -1,4 +1,7 @@
-import test_tabs { css, open_tab, wait }
+import random
+import test_tabs { BrowserTab, css, open_tab, wait }
+import ./parts/words { listed }
+import ./rules/people { pairs }
 
 with test_tabs
 
@@ -22,6 +25,49 @@ test "nothing spills off a phone or a tablet" {
   for width in [360, 600, 840, 1000] {
     tab.resize(width, 800)
     expect not tab.overflows_horizontally(css("html, figure, .gaps, .results, .file"))
+  }
+}
+
+// What a figure's table of scores says, in the words of its tooltips.
+fn scores_in_print(tab: BrowserTab, figure: Str) -> List<Text> {
+  if tab.count(css("{figure} summary")) > 0 { tab.press_in(css("{figure} summary"), "enter") }
+  tab.texts(css("{figure} tbody tr")).map(row => {
+    [_, name, _, merit, score] = row.words().list() else panic("not a row of scores")
+    "{name}: merit {merit}, score {score}"
+  })
+}
+
+// The same for the names that show on two of the desk's piles.
+fn overlaps_in_print(tab: BrowserTab) -> List<Text> {
+  pairs().map(((a, b)) => {
+    others = tab.texts(css(".pile.by-{b.name} .name"))
+    both = tab.texts(css(".pile.by-{a.name} .name")).filter(name => others.has(name))
+    "{a.label} and {b.label} both read {listed(both.map(name => name[..]))}"
+  })
+}
+
+test "all that any tooltip says can be read without hovering" {
+  set_time_limit(120s)
+  var rng = random.new(each(1, 2))
+  tab = open_tab("/")
+  for slider in ["#harshness .by-marsh", "#harshness .by-vale", "#leveling .by-stone"] {
+    tab.type(css("{slider} input"), "{rng.between(-15, 15)}")
+  }
+
+  tab.type("Stone’s pile", "{rng.between(3, 6)}")
+  tab.click(css("#leveling button", text: "Level the averages"))
+  tab.click(css(".result[aria-label^='Rotating pairs, Raw scores']"))
+  tab.click("Put this plan on the desk")
+  in_print = [
+    ("#harshness", scores_in_print(tab, "#harshness")),
+    ("#leveling", scores_in_print(tab, "#leveling")),
+    ("#desk", overlaps_in_print(tab)),
+  ]
+
+  expect tab.count(css("[data-tip]")) == in_print.sum(((_, facts)) => facts.size)
+  for (figure, facts) in in_print {
+    tips = facts.map(fact => "{figure} [data-tip='{fact}']")
+    expect tab.count(css(tips.join(", "))) == facts.size
   }
 }
 
