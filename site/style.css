@@ -60,7 +60,7 @@ figure h3 {
   letter-spacing: 0.08em;
   text-transform: uppercase;
 }
-figure :is(.gaps, .results) :is(table, thead, tbody, tr, th, td) { background: var(--sheet); }
+figure :is(.gaps, .results, .scores) :is(table, thead, tbody, tr, th, td) { background: var(--sheet); }
 figure p { margin: 0; }
 figcaption { color: var(--soft-ink); font-size: 0.86rem; }
 
@@ -113,8 +113,8 @@ figcaption { color: var(--soft-ink); font-size: 0.86rem; }
   .controls .row { --gap: 0.2rem; }
 
   /* These tables are read across and down, so on a phone they shrink instead of becoming cards. */
-  figure :is(.gaps, .results) :is(table, th, td, th *, td *) { min-width: 0; white-space: normal; }
-  figure :is(.gaps, .results) :is(th, td) { padding-inline: 0.2rem; font-size: 0.76rem; }
+  figure :is(.gaps, .results, .scores) :is(table, th, td, th *, td *) { min-width: 0; white-space: normal; }
+  figure :is(.gaps, .results, .scores) :is(th, td) { padding-inline: 0.2rem; font-size: 0.76rem; }
   figure .gaps td:nth-child(n + 3), figure .gaps td b { white-space: nowrap; }
 }
 

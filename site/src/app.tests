@@ -30,7 +30,7 @@ test "nothing spills off a phone or a tablet" {
 
 // What a figure's table of scores says, in the words of its tooltips.
 fn scores_in_print(tab: BrowserTab, figure: Str) -> List<Text> {
-  if tab.count(css("{figure} summary")) > 0 { tab.press_in(css("{figure} summary"), "enter") }
+  tab.press_in(css("{figure} summary"), "enter")
   tab.texts(css("{figure} tbody tr")).map(row => {
     [_, name, _, merit, score] = row.words().list() else panic("not a row of scores")
     "{name}: merit {merit}, score {score}"

@@ -3,6 +3,7 @@ import ../rules/outcome { Outcome }
 import ../rules/people { Reviewer, name_of, shortlist_size }
 import ../rules/search { Search }
 import ../rules/tenths { Tenths }
+import ./all_scores { AllScores }
 import ./words { points }
 
 // The axis has room for the lowest and highest scores that the essay's sliders can bring about.
@@ -33,6 +34,7 @@ pub view Lanes(search: Search, outcome: Outcome, heading: view(Reviewer)) {
       </div>
     }
     <div class="lane"><div></div><Axis/></div>
+    <AllScores search={search} outcome={outcome}/>
   </div>
 }
 

@@ -32,5 +32,10 @@ test "the score of someone who was passed over can be read without a mouse" {
   tab = open_tab("/")
   tab.press_in(css("#leveling .by-stone input"), "tab")
   tab.press("enter")
-  expect tab.has_text(css("#leveling figure"), "Ines Stone 69 57")
+  expect tab.texts(css("#leveling tbody tr"))[5..9] == [
+    "6th Nia Marsh 61 61",
+    "7th Uma Stone 73 61",
+    "8th Gita Brook 60 60",
+    "9th Ines Stone 69 57",
+  ]
 }
