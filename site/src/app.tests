@@ -1,5 +1,5 @@
 import random
-import test_tabs { BrowserTab, css, open_tab, wait }
+import test_tabs { BrowserTab, css, open_blank_tab, open_tab, wait }
 import ./parts/words { listed }
 import ./rules/people { pairs }
 
@@ -26,6 +26,16 @@ test "nothing spills off a phone or a tablet" {
     tab.resize(width, 800)
     expect not tab.overflows_horizontally(css("html, figure, .gaps, .results, .file"))
   }
+}
+
+test "the desk's methods fit the smallest phones" {
+  set_time_limit(120s)
+  tab = open_blank_tab()
+  tab.add_touch_screen()
+  tab.resize(320, 640)
+  tab.visit("/")
+  button = tab.bounding_box("Use shared files")
+  expect button.x + button.width <= 320.0
 }
 
 // What a figure's table of scores says, in the words of its tooltips.
