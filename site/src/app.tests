@@ -38,6 +38,31 @@ test "the desk's methods fit the smallest phones" {
   expect button.x + button.width <= 320.0
 }
 
+test "with its longest words and fullest piles, the page fits at both ends of each layout" {
+  set_time_limit(120s)
+  tab = open_blank_tab()
+  if each(true, false) { tab.add_touch_screen() }
+  tab.visit("/")
+  tab.set_reduced_motion(true)
+  tab.click(css(".result[aria-label^='Everyone reads everything, Raw scores']"))
+  tab.click("Put this plan on the desk")
+  tab.type(css("#desk [aria-label='Personal taste']"), "10")
+  tab.type("Your guess", "-22")
+  tab.type("Stone’s pile", "6")
+  tab.click(css("#leveling button", text: "Level the averages"))
+  for figure in ["#harshness", "#desk"] { tab.type(css("{figure} .by-marsh input"), "15") }
+  for figure in ["#harshness", "#leveling"] { tab.click(css("{figure} summary")) }
+  boxes = [
+    "html", "figure", ".controls", ".words", ".shortlist li", ".file", ".gaps", ".results",
+    ".scores",
+  ]
+  for width in [320, 359, 360, 831, 832, 959, 960, 1023, 1024, 1055, 1056, 1920] {
+    tab.resize(width, 800)
+    spilling = boxes.filter(box => tab.overflows_horizontally(css(box)))
+    expect spilling.map(box => "{box} at {width}") == []
+  }
+}
+
 // What a figure's table of scores says, in the words of its tooltips.
 fn scores_in_print(tab: BrowserTab, figure: Str) -> List<Text> {
   tab.press_in(css("{figure} summary"), "enter")
