@@ -118,6 +118,12 @@ figcaption { color: var(--soft-ink); font-size: 0.86rem; }
   figure .gaps td:nth-child(n + 3), figure .gaps td b { white-space: nowrap; }
 }
 
+@media (width < 22.5rem) {
+  figure { margin-inline: -0.75rem; }
+  .controls .segmented { max-width: 100%; }
+  .controls button { white-space: normal; }
+}
+
 @media (prefers-reduced-motion: reduce) {
   * { transition: none !important; animation: none !important; }
 }

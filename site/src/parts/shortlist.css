@@ -11,6 +11,6 @@ li { display: flex; align-items: center; gap: 0.5rem; margin: 0; padding: 0.32re
 
 @media (width < 52rem) {
   .tally { font-size: 1.4rem; }
-  ol { columns: 2; }
+  ol { columns: 9.25rem 2; }
   li { break-inside: avoid; }
 }

@@ -9,3 +9,8 @@ input::-webkit-slider-thumb { border: 0; box-shadow: none; background: var(--rev
 input:focus-visible { outline: 2px solid var(--reviewer, var(--ink)); outline-offset: 2px; }
 input::-moz-range-track, input::-moz-range-progress { background: var(--soft-ink); }
 input::-moz-range-thumb { background: var(--reviewer, var(--ink)); }
+
+/* The words always take two lines here, since wrapping would move the slider while it's held. */
+@media (width < 22.5rem) {
+  b { display: block; }
+}
