@@ -1,5 +1,7 @@
 import test_tabs { BrowserTab, css, open_tab }
 import ../desk/steps { card, choose, pile, shown }
+import ../parts/words { points }
+import ../rules/people { pairs }
 
 with test_tabs
 
@@ -63,6 +65,29 @@ test "with taste, the corrections and the shortlist follow from the scores on th
   best = corrected.keys().sorted_by(name => (-corrected[name], name))[..6]
   expect shown(tab, ".shortlist .tag") == best.join(", ")
   expect tenths(tab, ".shortlist li b") == best.map(name => corrected[name])
+}
+
+test "with taste, all six estimates follow from the scores on the cards, to a tenth" {
+  set_time_limit(120s)
+  tab = open_tab("/")
+  for name in ["Ada", "Femi"] { choose(tab, "stone", name, "Share with Marsh") }
+  for name in ["Bao", "Jun"] { choose(tab, "marsh", name, "Share with Brook") }
+  choose(tab, "brook", "Cleo", "Share with Vale")
+  tab.type(css("#desk [aria-label='Personal taste']"), "10")
+  piles = ["stone", "marsh", "brook", "vale"].map(reviewer => cards(tab, reviewer))
+
+  // Each link's gap is the average over its shared files, and the gaps add up along the chain.
+  links = List.filled_by(3, at => {
+    both = piles[at].keys().filter(name => piles[at + 1].has(name))
+    both.sum(name => piles[at + 1][name] - piles[at][name]) / both.size
+  })
+
+  expect links.any(gap => gap % 10 != 0)
+  expect tab.texts(css(".gaps td b")) == pairs().map(((a, b)) => {
+    gap = links[Int(a)..Int(b)].sum()
+    if gap == 0 { return "Neither" }
+    "{if gap > 0 { a.label } else { b.label }} by {points(gap.abs())}"
+  })
 }
 
 test "a file with three readers names them all, on its cards and on the shortlist" {
