@@ -16,6 +16,21 @@ It's written in Stet, whose pages are experimental, and has only been tried in C
     stet test --thorough --scripts
     stet release                      # writes a site that needs no server of its own to site/dist
 
+## Open questions for the owner
+
+1. **Should leveling refuse when there's no chain?** On the first piles it shows "+9.8 each" under
+   Brook and "−10 each" under Vale, which can be read as the estimate that the brief forbids. It's
+   kept because the brief also asks to show leveling fail. The desk could hide those amounts, or
+   refuse, and leave that lesson to the earlier figure.
+2. **Should the desk survive a reload?** The reader's piles and sliders are lost without a warning.
+   They could be saved, but the text above the desk describes the first piles and committee.
+3. **Is a tenth of a point fine enough?** Corrections are rounded, and then scores are. So sixth
+   place can go to a file that's about 0.1 behind in exact sums, nearly always as a declared tie,
+   and two corrections can be 0.1 further apart, or closer, than the table's estimate. Exact sums
+   would mend the first, but files that show the same score would no longer tie.
+4. **Should Reset and Undo cover the sliders?** They're about the piles, so no button brings back
+   the essay's committee. Undo also forgets all but the last 1,000 changes.
+
 ## The rules, and what's proved
 
 These are proved for any merits, harshness and piles, of the functions in site/src/rules.
@@ -39,14 +54,17 @@ These are proved for any merits, harshness and piles, of the functions in site/s
   joins everyone who has files, "Use shared files" ranks all 24 in order of merit, and invites the
   best six. (outcome.stet, promise.stet)
 - **What a correction is.** Raw scores get none. Leveling moves each reviewer's average to the
-  average of all the scores. With shared files, each correction differs from that of the first
-  reviewer with files by the estimated gap between them, and they add up to zero, to within 0.2 of a
-  point. An empty pile gets none. (ranking.stet)
+  average of all the scores, with both rounded to a tenth. With shared files, each correction
+  differs from that of the first reviewer with files by the estimated gap between them, and they add
+  up to zero, to within 0.2 of a point. An empty pile gets none. (ranking.stet)
 - **What a ranking is.** A file's score is the average of its corrected scores, to the nearest
   tenth. Every file is ranked once, in order of those scores, and ties go by the alphabet.
   (ranking.stet, tenths.stet)
 - **Estimating and ranking always finish, and never crash.** A chain always gives the fit a weight
   to divide by, and no sum overflows. (overlaps.stet, outcome.stet)
+- **Rounding never makes a plan look perfect.** A chance is 100% or 0% just when every committee
+  agreed, and an average is 6.0 just when all of them invited the best six. Each is off by less than
+  1%, or 0.1. Counting the interviews is only tested. (trials.stet)
 
 These are proved of the desk itself, in site/src/desk/desk.stet, the only file that can change it.
 
@@ -58,23 +76,27 @@ These are proved of the desk itself, in site/src/desk/desk.stet, the only file t
   A refused step leaves Undo as it was.
 - A slider sets its own number, and leaves the other settings, the piles and Undo alone. Nothing
   else on the page may call the sliders' two functions. (app.stet)
-- A drop does at most one thing, which is to share or move the held file, as the reader chose.
-  (piles.stet)
+- A drop does at most one thing, which is to share or move the held file, as the reader chose. It
+  offers the file to the pile that was last aimed at, and does nothing if there's none. (piles.stet)
 
 **Where the proofs stop.** Apart from estimating and ranking, they cover only the calls that return.
 They trust Stet's libraries, and those about the desk trust its experimental model of a page. No
-claim says what's drawn, or that a button calls the function that it should.
+claim says what's drawn, or that a button calls the function that it should. Any file can make
+a new search with other merits, so only tests show that the other figures keep the essay's. Views
+can read the hidden truth, so only tests show that they don't pass it off as an estimate.
 
 ## What's only tested
 
 - With personal taste, the estimate is the least-squares fit. That's compared with a slow version on
-  generated sheets.
+  generated sheets. The claims put no useful limit on such an estimate.
 - The essay's own merits and first piles, what each plan shares, and the trials on 300 committees.
-- That each of the desk's controls takes the right step, that a drop lands on the pile under it, and
-  that Undo goes back many steps. Two random sessions on the real controls are compared with a plain
-  model, after every step. (desk.tests)
+- That each of the desk's controls takes the right step, that the pile under a held file is the one
+  that's lit and aimed at, and that Undo goes back many steps. Two random sessions on the real
+  controls are compared with a plain model, after every step. (desk.tests, piles.tests)
 - All that the page draws, including that its figures are fed the scores that it shows and use the
-  rules above, the wording of chains, narrow screens, and the numbers that the essay quotes.
+  rules above, the wording of chains, and the numbers that the essay quotes.
+- That it fits screens from 320 pixels wide, and that all that a tooltip says is also in print, for
+  readers who have no mouse. (app.tests)
 
 Other indexes and sums, such as those in the views and the trials, are checked at run time.
 

@@ -11,7 +11,7 @@ import ./sections/opening { Opening }
 import ./sections/planning { Planning }
 import ./sections/sharing { Sharing }
 
-// Only the desk's sliders change its committee.
+// Only the desk's sliders may call the two functions that change its committee.
 claim never uses desk.set_harshness except [Tempers]
 claim never uses desk.set_taste except [Tempers]
 
