@@ -17,6 +17,7 @@ pub view AllScores(search: Search, outcome: Outcome) {
     merit: search.merits[standing.file],
     score: points(standing.score),
   })
+
   live columns = [
     column("place", "Place", sortable: false),
     column("name", "Name", sortable: false),
