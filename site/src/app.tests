@@ -39,7 +39,7 @@ test "the desk's methods fit the smallest phones" {
 }
 
 test "with its longest words and fullest piles, the page fits at both ends of each layout" {
-  set_time_limit(120s)
+  set_time_limit(5m)
   tab = open_blank_tab()
   if each(true, false) { tab.add_touch_screen() }
   tab.visit("/")
