@@ -16,20 +16,21 @@ It's written in Stet, whose pages are experimental, and has only been tried in C
     stet test --thorough --scripts
     stet release                      # writes a site that needs no server of its own to site/dist
 
-## Open questions for the owner
+## Your own search
 
-1. **Should leveling refuse when there's no chain?** On the first piles it shows "+9.8 each" under
-   Brook and "−10 each" under Vale, which can be read as the estimate that the brief forbids. It's
-   kept because the brief also asks to show leveling fail. The desk could hide those amounts, or
-   refuse, and leave that lesson to the earlier figure.
-2. **Should the desk survive a reload?** The reader's piles and sliders are lost without a warning.
-   They could be saved, but the text above the desk describes the first piles and committee.
-3. **Is a tenth of a point fine enough?** Corrections are rounded, and then scores are. So sixth
-   place can go to a file that's about 0.1 behind in exact sums, nearly always as a declared tie,
-   and two corrections can be 0.1 further apart, or closer, than the table's estimate. Exact sums
-   would mend the first, but files that show the same score would no longer tie.
-4. **Should Reset and Undo cover the sliders?** They're about the piles, so no button brings back
-   the essay's committee. Undo also forgets all but the last 1,000 changes.
+Before the closing advice, a committee can type or paste its own sheet: a heading and 2 to 12
+reviewers, and then up to 300 applicants, with scores from 0 to 100 in hundredths. It gets each
+reviewer's least-squares correction, and a ranking that's marked for 1 to 30 interviews. A tie that
+crosses the line is marked as one, and is never settled by the alphabet. With no chain it gets the
+groups, and the fewest readings that would join them. With a mistake it gets only the first bad line.
+
+These must always hold:
+
+- A committee's sheet never leaves the page, and its results depend only on the box and "Interviews".
+- Reordering its lines of applicants or its reviewers' columns changes nobody's correction, score,
+  place or mark.
+- It gets corrections exactly when a chain joins everyone who has scores, and making the proposed
+  readings always gives that chain.
 
 ## The rules, and what's proved
 
@@ -103,13 +104,29 @@ Other indexes and sums, such as those in the views and the trials, are checked a
 ## Choices where the brief is silent
 
 - A score is merit, less harshness, plus a fixed taste of that reviewer for that file.
-- Files are ranked to a tenth of a point. A tie goes by the alphabet, and the shortlist says so when
-  that decides an interview.
+- The invented figures rank files to a tenth of a point, after rounding the corrections, so sixth
+  place can go to a file that's about 0.1 behind in exact sums. A tie goes by the alphabet, and the
+  shortlist says so when that decides an interview.
 - A reviewer with an empty pile gets no estimate, and doesn't hold up the shortlist.
-- Undo, Reset and plans are about the piles, and keep the harshness and taste that the reader set.
+- Undo, Reset and plans cover only the piles, and keep the harshness and taste that the reader set.
   Undo remembers the last 1,000 changes.
-- Raw and leveled scores give a shortlist without any chain, since the essay is about how they fail.
-  The desk then says what they assume, and its table of harshness still refuses.
+- Raw and leveled scores give a shortlist without any chain, and leveling shows its amounts, since
+  the essay is about how they fail. The desk then says what they assume, and its table of harshness
+  still refuses.
+- Nothing is saved: not the desk, the sliders or a committee's own sheet.
+
+In "Your own search":
+
+- A file is named as a thin link even if it's all that one of its readers read, since that reader's
+  correction rests on it alone.
+- The first line is the first that isn't blank. Blank cells at its end are ignored, as a spreadsheet
+  often adds them, but a blank between two reviewers is a missing name.
+- A score is digits with at most one point, so `.5` and `3.` are scores, and `+3`, `1e1`, `3,5` and
+  `3.120` aren't. A corrected score may fall outside 0 to 100.
+- Figures are equal when they round to the same hundredth. The alphabet ignores capitals and
+  accents, puts A2 before A10, and is the same in every language.
+- The proposed readings are all of one file, so that every group is compared with the others
+  directly.
 
 ## The code
 
