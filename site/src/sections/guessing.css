@@ -17,7 +17,7 @@ path { fill: none; stroke: var(--verdict); stroke-width: 3; vector-effect: non-s
   height: 1.6rem;
   transition: left 0.3s, right 0.3s;
 }
-.mark { position: absolute; bottom: 0; width: 2px; background: var(--reviewer); margin-left: -1px; transition: left 0.3s; }
+.mark { position: absolute; bottom: 0; width: 2px; height: var(--stem); background: var(--reviewer); margin-left: -1px; transition: left 0.3s; }
 .mark.shared { --reviewer: var(--verdict); width: 3px; }
 .tag { position: absolute; z-index: 1; min-width: 1.25rem; top: 0; left: 50%; translate: -50% -50%; }
 .shared .tag { background: var(--verdict); color: var(--sheet); font-weight: 700; }
@@ -26,3 +26,11 @@ path { fill: none; stroke: var(--verdict); stroke-width: 3; vector-effect: non-s
 .by-marsh :is(.wood, .mark) { top: 0; bottom: auto; }
 .by-marsh .reviewer { top: auto; bottom: 0; }
 .by-marsh .tag { top: 100%; }
+
+/* Stone's best four are closer together than a tag is wide here, so their tags fan out. */
+@media (width < 52rem) {
+  .by-stone .mark:is(:nth-last-child(4), :nth-last-child(1)) { height: 42%; }
+  .by-stone .mark:nth-last-child(3) { height: 90%; }
+  .by-stone .mark:is(:nth-last-child(4), :nth-last-child(3)) .tag { translate: -80% -50%; }
+  .by-stone .mark:is(:nth-last-child(2), :nth-last-child(1)) .tag { translate: -20% -50%; }
+}

@@ -125,7 +125,7 @@ view Ruler(reviewer: Reviewer, pile: List<(Candidate, Tenths)>, is_shared: Bool)
     for place, (file, score) in pile key file {
       <div
         class="mark"
-        style.height="{42 + 22 * (place % 3)}%"
+        style.--stem="{42 + 22 * (place % 3)}%"
         class.shared={is_shared and file == ada}
         style.left="{across(score)}%"
       >

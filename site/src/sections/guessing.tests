@@ -1,4 +1,4 @@
-import test_tabs { css, open_tab }
+import test_tabs { BoundingBox, css, open_tab }
 
 with test_tabs
 
@@ -32,6 +32,32 @@ test "the thread joins Ada's two marks" {
   marks = tab.bounding_boxes(css("#guessing .shared"))
   thread = tab.bounding_box(css("#guessing path"))
   expect (thread.x - marks[0].x).abs() < 4.0 and (thread.x + thread.width - marks[1].x).abs() < 4.0
+}
+
+fn padded(box: BoundingBox, by: F64) -> BoundingBox {
+  BoundingBox {
+    x: box.x - by,
+    y: box.y - by,
+    width: box.width + 2.0 * by,
+    height: box.height + 2.0 * by,
+  }
+}
+
+test "on a phone, none of Stone's tags touches another file's tag or stem" {
+  set_time_limit(120s)
+  tab = open_tab("/")
+  tab.set_reduced_motion(true)
+  for width in [320, 390, 430, 831] {
+    tab.resize(width, 800)
+    expect tab.texts(css("#guessing .by-stone .tag")) == ["A", "M", "I", "K", "U", "F"]
+    tags = tab.bounding_boxes(css("#guessing .by-stone .tag"))
+    stems = tab.bounding_boxes(css("#guessing .by-stone .mark"))
+    expect not padded(tags[3], 6.0).overlaps(tags[4])
+    for at, tag in tags {
+      expect tags.count(other => padded(tag, 1.5).overlaps(other)) == 1
+      expect stems.filter(stem => padded(tag, 1.5).overlaps(stem)) == [stems[at]]
+    }
+  }
 }
 
 test "Stone and Marsh both average about 54, as the essay says" {
