@@ -1,0 +1,37 @@
+// Sheets for the other tests to use.
+import ./scores { Applicant, OwnSheet, Score }
+
+// Each reviewer j gives applicant i the score i/4 + j, and shares files with both neighbors.
+pub fn round_robin(applicant_count: Int) -> Text {
+  var text = "Name,{List.filled_by(12, at => "R{at + 1}").join(",")}"
+  for i in 1..=applicant_count {
+    text.add("\nA{i}")
+    for j in 1..=12 {
+      reads = j == (i - 1) % 12 + 1 or j == i % 12 + 1
+      text.add(if reads { ",{i / 4 + j}.{i % 4 * 25}" } else { "," })
+    }
+  }
+
+  text
+}
+
+// With so few columns and rows, generated scores often overlap.
+pub type Column = Int where 0 <= it < 6
+pub type Row = Int where 0 <= it < 8
+pub type Entry = (Column, Row, Score)
+
+pub fn sheet_of(entries: [Entry]) -> OwnSheet {
+  var applicants = List.filled_by(8, row => Applicant { name: "A{row}", scores: [none; 6] })
+  for (column, row, score) in entries { applicants[row].scores[column] = score }
+  OwnSheet { reviewers: List.filled_by(6, column => "R{column}"), applicants }
+}
+
+pub fn typed(sheet: OwnSheet, separator: Str) -> Text {
+  var text = "Name{separator}{sheet.reviewers.join(separator)}"
+  for applicant in sheet.applicants {
+    cells = applicant.scores.map(cell => cell.map(n => "{n / 100}.{(n % 100).zero_pad(2)}") else "")
+    text.add("\n{applicant.name}{separator}{cells.join(separator)}")
+  }
+
+  text
+}

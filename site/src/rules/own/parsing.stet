@@ -1,0 +1,89 @@
+// Reads the text that a committee types or pastes.
+import unicode
+import ./scores { Applicant, OwnSheet, Score, max_applicants, max_reviewers, min_reviewers }
+
+pub type Problem =
+  | unnamed_reviewer
+  | reviewer_twice(name: Text)
+  | too_few_reviewers
+  | too_many_reviewers
+  | unnamed_applicant
+  | applicant_twice(name: Text)
+  | too_many_applicants
+  | bad_score(cell: Text, applicant: Text, reviewer: Text)
+  | stray_score(cell: Text, applicant: Text)
+
+// `line` counts from 1, and counts blank lines too.
+pub data Mistake { line: Int, problem: Problem }
+
+// Returns none if every line is blank.
+pub fn parse_sheet(text: Str) -> OwnSheet? fails Mistake {
+  lines = text.lines()
+  top = try lines.find_where(line => not cells_of(line, separator_in(line)).is_empty())
+  separator = separator_in(lines[top])
+  reviewers = parse_reviewers(cells_of(lines[top], separator)) catch problem {
+    fail Mistake { line: top + 1, problem }
+  }
+
+  var applicants = List<Applicant>(), seen = Set<Text>()
+  for at in top + 1..lines.size {
+    cells = cells_of(lines[at], separator)
+    if cells.is_empty() { continue }
+    line = at + 1
+    if applicants.size == max_applicants { fail Mistake { line, problem: :too_many_applicants } }
+    applicants.push(parse_applicant(cells, reviewers, edit seen) catch problem {
+      fail Mistake { line, problem }
+    })
+  }
+
+  OwnSheet { reviewers, applicants }
+}
+
+fn separator_in(first_line: Str) -> Str {
+  if first_line.has('\t') { "\t" } else { "," }
+}
+
+// Blank cells at the end of a line are the same as missing ones, so a blank line has no cells.
+fn cells_of(line: Str, separator: Str) -> List<Text> {
+  var cells = List<Text>()
+  for cell in line.split_text(separator) { cells.push(unicode.trim(cell)) }
+  while cells.last() == "" { _ = cells.pop() }
+  cells
+}
+
+fn parse_reviewers(cells: [Text]) -> List<Text> fails Problem {
+  if cells.size - 1 < min_reviewers { fail Problem.too_few_reviewers }
+  if cells.size - 1 > max_reviewers { fail Problem.too_many_reviewers }
+  var seen = Set<Text>()
+  for name in cells[1..] {
+    if name.is_empty() { fail Problem.unnamed_reviewer }
+    if not seen.add(unicode.name_key(name)) { fail Problem.reviewer_twice(name) }
+  }
+
+  copy cells[1..]
+}
+
+fn parse_applicant(cells: [Text], reviewers: [Text], edit seen: Set<Text>) -> Applicant
+    fails Problem {
+  require not cells.is_empty()
+
+  name = cells[0]
+  if name.is_empty() { fail Problem.unnamed_applicant }
+  if not seen.add(unicode.name_key(name)) { fail Problem.applicant_twice(name) }
+  var scores = List<Score?>.filled(reviewers.size, none)
+  for column, cell in cells[1..] {
+    if cell.is_empty() { continue }
+    reviewer = reviewers.get(column) else fail Problem.stray_score(cell, name)
+    score = parse_score(cell) else fail Problem.bad_score(cell, name, reviewer)
+    scores[column] = score
+  }
+
+  Applicant { name, scores }
+}
+
+fn parse_score(cell: Str) -> Score? {
+  (whole, after_point) = cell.cut('.')
+  decimals = after_point else ""
+  if decimals.size > 2 or (whole.is_empty() and decimals.is_empty()) { return none }
+  Score.of(try "{whole}{decimals.pad_end(2, fill: '0')}".parse_digits(10))
+}

@@ -1,0 +1,84 @@
+import ./examples { Entry, round_robin, sheet_of, typed }
+
+test parse_score {
+  "0"                       => 0
+  "100"                     => 10_000
+  "100.00"                  => 10_000
+  "3.5"                     => 350
+  "3.05"                    => 305
+  "007"                     => 700
+  ".5"                      => 50
+  "3."                      => 300
+  "100.01"                  => none
+  "3.125"                   => none
+  "3.120"                   => none
+  "."                       => none
+  "1.2."                    => none
+  "-0"                      => none
+  "+3"                      => none
+  "3.-1"                    => none
+  "1e1"                     => none
+  "3,5"                     => none
+  "3 5"                     => none
+  "1_0"                     => none
+  "99999999999999999999999" => none
+}
+
+fn mistake_in(text: Str) -> (Int, Problem)? {
+  _ = parse_sheet(text) catch mistake { return (mistake.line, mistake.problem) }
+  none
+}
+
+test mistake_in {
+  "Name,Ash,ash"                      => (1, :reviewer_twice("ash"))
+  "Name,Émile,éMILE"                  => (1, :reviewer_twice("éMILE"))
+  "Name,Ash,,Birch"                   => (1, :unnamed_reviewer)
+  "Name"                              => (1, :too_few_reviewers)
+  "\n,,\nName,Ash,"                   => (3, :too_few_reviewers)
+  "Name,a,b,c,d,e,f,g,h,i,j,k,l,m"    => (1, :too_many_reviewers)
+  "Name,Ash,Birch\nAnn,3,n/a"         => (2, :bad_score("n/a", "Ann", "Birch"))
+  "Name,Ash,Birch\nAnn,100.5"         => (2, :bad_score("100.5", "Ann", "Ash"))
+  "Name,Ash,Birch\nAnn,3.125"         => (2, :bad_score("3.125", "Ann", "Ash"))
+  "Name,Ash,Birch\nAnn,3,4,5"         => (2, :stray_score("5", "Ann"))
+  "Name,Ash,Birch,\nAnn,3,4,,5"       => (2, :stray_score("5", "Ann"))
+  "Name,Ash,Birch\n,3,4"              => (2, :unnamed_applicant)
+  "Name,Ash,Birch\nAnn,3\n\n ann ,,4" => (4, :applicant_twice("ann"))
+  "Name,Ash,Birch\nAnn,x\n,3"         => (2, :bad_score("x", "Ann", "Ash"))
+  "Name,Ash,Birch\n\"Lee, Jo\",3"     => (2, :bad_score("Jo\"", "\"Lee", "Ash"))
+  "Ash,Ash,Birch\nAsh,3"              => none
+}
+
+test "a blank box has no sheet, and no mistake" {
+  expect parse_sheet(each("", " \n\n", ", ,\n\t\t")) is none
+}
+
+test "the first line alone chooses between tabs and commas" {
+  expect parse_sheet("\n\tAsh\tBirch\nLee, Jo\t60\t70\nRoy\t\t72") == OwnSheet {
+    reviewers: ["Ash", "Birch"],
+    applicants: [
+      Applicant { name: "Lee, Jo", scores: [6000, 7000] },
+      Applicant { name: "Roy", scores: [none, 7200] },
+    ],
+  }
+
+  expect parse_sheet(",Ash,Birch\nAnn\t3")?.applicants
+    == [Applicant { name: "Ann\t3", scores: [none, none] }]
+}
+
+test "spaces, blank lines and blank cells at the end are ignored" {
+  expect parse_sheet("Name , Ash ,\u{a0}Birch,,\r\n , ,\r\n Ann Lee , 0 , ,,,\r\n\r\n")
+    == OwnSheet {
+      reviewers: ["Ash", "Birch"],
+      applicants: [Applicant { name: "Ann Lee", scores: [0, none] }],
+    }
+}
+
+test "300 applicants are read, and one more is refused" {
+  expect parse_sheet(round_robin(300) + "\n\n,,")?.applicants.size == 300
+  expect mistake_in(round_robin(301)) == (302, :too_many_applicants)
+}
+
+test "a sheet reads back as it was typed" (entries: List<Entry>) {
+  sheet = sheet_of(entries)
+  for separator in [",", "\t", " , "] { expect parse_sheet(typed(sheet, separator)) == sheet }
+}
