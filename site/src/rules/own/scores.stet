@@ -14,3 +14,23 @@ pub data OwnSheet { reviewers: List<Text>, applicants: List<Applicant> }
   where min_reviewers <= reviewers.size <= max_reviewers
     and applicants.size <= max_applicants
     and applicants.all(applicant => applicant.scores.size == reviewers.size)
+
+pub fn Applicant.is_read_by(self, reviewer: Int) -> Bool {
+  0 <= reviewer < @scores.size and @scores[reviewer] is not none
+}
+
+pub fn Applicant.readers(self) -> List<Int> {
+  claim every reviewer: Int { result.has(reviewer) == @is_read_by(reviewer) }
+
+  List.filled_by(@scores.size, column => column).filter(column => @is_read_by(column))
+}
+
+// The reviewers who have scores.
+pub fn OwnSheet.scorers(self) -> List<Int> {
+  claim every reviewer: Int {
+    result.has(reviewer) == any file in @applicants { file.is_read_by(reviewer) }
+  }
+
+  List.filled_by(@reviewers.size, column => column)
+    .filter(column => @applicants.any(file => file.is_read_by(column)))
+}
