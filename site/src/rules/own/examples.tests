@@ -1,4 +1,5 @@
 // Sheets for the other tests to use.
+import random { Rng }
 import ./scores { Applicant, OwnSheet, Score }
 
 // Each reviewer j gives applicant i the score i/4 + j, and shares files with both neighbors.
@@ -34,4 +35,19 @@ pub fn typed(sheet: OwnSheet, separator: Str) -> Text {
   }
 
   text
+}
+
+// A sheet of any size, on which each file has up to `most_readers` readers.
+pub fn random_sheet(edit rng: Rng, reviewer_count: Size, file_count: Size, most_readers: Int) -> OwnSheet {
+  var applicants = List<Applicant>()
+  for row in 0..file_count {
+    var scores = List<Score?>.filled(reviewer_count, none)
+    for _ in 0..rng.between(0, most_readers) {
+      scores[rng.below(reviewer_count)] = Score(rng.between(0, 10_000))
+    }
+
+    applicants.push(Applicant { name: "A{row}", scores })
+  }
+
+  OwnSheet { reviewers: List.filled_by(reviewer_count, column => "R{column}"), applicants }
 }

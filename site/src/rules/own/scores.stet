@@ -34,3 +34,7 @@ pub fn OwnSheet.scorers(self) -> List<Int> {
   List.filled_by(@reviewers.size, column => column)
     .filter(column => @applicants.any(file => file.is_read_by(column)))
 }
+
+pub fn Applicant.reader_count(self) -> Int { @scores.count(score => score is not none) }
+
+pub fn Applicant.total(self) -> Hundredths { @scores.sum(score => Int(score else 0)) }
