@@ -8,6 +8,7 @@ import ./sections/harshness { Harshness }
 import ./sections/leveling { Leveling }
 import ./sections/merit { Merit }
 import ./sections/opening { Opening }
+import ./sections/own_search { OwnSearch }
 import ./sections/planning { Planning }
 import ./sections/sharing { Sharing }
 
@@ -26,6 +27,7 @@ view Page() {
     <Guessing/>
     <Sharing/>
     <Planning/>
+    <OwnSearch/>
     <Closing/>
     <Tooltips/>
   </main>

@@ -38,7 +38,12 @@ pub fn typed(sheet: OwnSheet, separator: Str) -> Text {
 }
 
 // A sheet of any size, on which each file has up to `most_readers` readers.
-pub fn random_sheet(edit rng: Rng, reviewer_count: Size, file_count: Size, most_readers: Int) -> OwnSheet {
+pub fn random_sheet(
+  edit rng: Rng,
+  reviewer_count: Size,
+  file_count: Size,
+  most_readers: Int,
+) -> OwnSheet {
   var applicants = List<Applicant>()
   for row in 0..file_count {
     var scores = List<Score?>.filled(reviewer_count, none)

@@ -10,9 +10,9 @@ pub spec fn share_a_file(files: [Applicant], a: Int, b: Int) -> Bool {
 }
 
 spec fn is_chain(files: [Applicant], chain: [Int], from: Int, to: Int) -> Bool {
-  chain.first() == from and chain.last() == to and every at in 1..chain.size {
-    share_a_file(files, chain[at - 1], chain[at])
-  }
+  chain.first() == from
+    and chain.last() == to
+    and every at in 1..chain.size { share_a_file(files, chain[at - 1], chain[at]) }
 }
 
 // As spec data, a chain can be of any length.

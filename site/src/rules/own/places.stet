@@ -83,7 +83,9 @@ pub fn rank(field: [Averages], interviews: Interviews) -> List<Standing> {
 proof fn position_is_within_tie(ordered: [Averages], at: Int) {
   require 0 <= at < ordered.size
   require every i, a in ordered {
-    every j, b in ordered { if i <= j { a.corrected >= b.corrected } }
+    every j, b in ordered {
+      if i <= j { a.corrected >= b.corrected }
+    }
   }
 
   claim ordered.count(other => other.corrected > ordered[at].corrected) <= at

@@ -31,7 +31,8 @@ pub fn OwnSheet.scorers(self) -> List<Int> {
     result.has(reviewer) == any file in @applicants { file.is_read_by(reviewer) }
   }
 
-  List.filled_by(@reviewers.size, column => column)
+  List
+    .filled_by(@reviewers.size, column => column)
     .filter(column => @applicants.any(file => file.is_read_by(column)))
 }
 

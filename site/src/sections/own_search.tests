@@ -1,0 +1,157 @@
+import test_tabs { BrowserTab, css, open_tab }
+import ../rules/own/examples { round_robin }
+
+with test_tabs
+
+const thin_sheet = """
+  Applicant,Ash,Birch,Cedar,Elm,Fir
+  Ann,3,4
+  Ben,3.5
+  Cy,,4.5,4
+  Di,,4
+  Ed,,,3,4.5
+  Flo,,,,5,4
+  Gus,,,,,3
+  Hal
+  """
+
+fn enter(tab: BrowserTab, text: Str) {
+  tab.type("Your scores", "")
+  tab.paste("Your scores", text)
+}
+
+fn open_with(text: Str, interviews: Int) -> BrowserTab {
+  tab = open_tab("/")
+  enter(tab, text)
+  tab.type("Interviews", "{interviews}")
+  tab
+}
+
+fn shown(tab: BrowserTab, selector: Str) -> List<Text> { tab.texts(css("#own {selector}")) }
+
+fn marked(tab: BrowserTab, mark: Str) -> Text {
+  shown(tab, ".ranking td:nth-child(2)")
+    .filter_map(cell => cell.strip_suffix(" {mark}").map(name => Text(name)))
+    .join(", ")
+}
+
+test "the section comes just before the advice, with an empty box, a hint and six interviews" {
+  tab = open_tab("/")
+  expect tab.texts(css("h2")).reversed()[..2] == ["Before you deal the files", "Your own search"]
+  expect tab.value("Your scores") == "" and tab.value("Interviews") == "6"
+  expect tab.attribute("Your scores", "placeholder") == hint
+  expect shown(tab, ".findings").join("") == ""
+  tab.type("Your scores", hint)
+  expect shown(tab, ".ranking tbody tr").size == 3
+  tab.type("Your scores", "")
+  expect shown(tab, ".findings").join("") == ""
+}
+
+test "a thin chain is corrected, ranked and warned of, and a tie at the line isn't broken" {
+  tab = open_with(thin_sheet, 3)
+  expect shown(tab, ".reviewers tr") == [
+    "Reviewer Files read Shared Correction",
+    "Ash 2 1 +0.90",
+    "Birch 3 2 −0.10",
+    "Cedar 2 2 +0.40",
+    "Elm 2 2 −1.10",
+    "Fir 2 1 −0.10",
+  ]
+  expect shown(tab, ".ranking tr") == [
+    "Place Name Corrected score Raw place Raw average",
+    "1 Ben Interview 4.40 5 3.50",
+    "1 Cy Interview 4.40 2 4.25",
+    "3 Ann Tied at the line 3.90 5 3.50",
+    "3 Di Tied at the line 3.90 3 4.00",
+    "3 Flo Tied at the line 3.90 1 4.50",
+    "6 Ed 3.40 4 3.75",
+    "7 Gus 2.90 7 3.00",
+  ]
+  expect tab.is_visible("Not read yet") and shown(tab, ".unread") == ["Hal"]
+  expect shown(tab, ".thin")
+    == ["A comparison between reviewers rests on each of these files alone: Ann, Cy, Ed and Flo."]
+  tab.type("Interviews", "2")
+  expect marked(tab, "Interview") == "Ben, Cy" and marked(tab, "Tied at the line") == ""
+  tab.type("Interviews", "5")
+  expect marked(tab, "Interview") == "Ben, Cy, Ann, Di, Flo"
+    and marked(tab, "Tied at the line") == ""
+}
+
+test "with no chain there are groups and a proposal, and making it brings the ranking back" {
+  broken = thin_sheet.replace("Cy,,4.5,4", "Cy,,4.5")
+  tab = open_with(broken, 3)
+  expect shown(tab, ".groups li") == ["Ash and Birch", "Cedar, Elm and Fir"]
+  expect shown(tab, ".proposed li") == ["Cedar reads Ann’s file."]
+  expect shown(tab, ".reviewers tr")
+    == ["Reviewer Files read Shared", "Ash 2 1", "Birch 3 1", "Cedar 1 1", "Elm 2 2", "Fir 2 1"]
+  expect shown(tab, ":is(.ranking, .mark, .thin)") == [] and shown(tab, ".unread") == ["Hal"]
+  enter(tab, broken.replace("Ann,3,4", "Ann,3,4,{each(0, 100)}"))
+  expect shown(tab, ".ranking tbody tr").size == 7 and shown(tab, ".groups li") == []
+}
+
+test "files that disagree are fitted, and a reviewer with no scores holds nothing up" {
+  tab = open_with(
+    "Name,Ash,Birch,Cedar,Elm\nAnn,70,80\nBen,,60,65\nCy,50,,61\nDi,72,75,88\nEd,,,76",
+    2,
+  )
+  expect shown(tab, ".reviewers tbody tr")
+    == ["Ash 3 3 +6.73", "Birch 3 3 +0.33", "Cedar 4 3 −7.07", "Elm 0 0 None"]
+  expect shown(tab, ".ranking tbody tr") == [
+    "1 Ann Interview 78.53 3 75.00",
+    "2 Di Interview 78.33 1 78.33",
+    "3 Ed 68.93 2 76.00",
+    "4 Ben 59.13 4 62.50",
+    "5 Cy 55.33 5 55.50",
+  ]
+  expect shown(tab, ":is(.thin, .unread)") == []
+  tab.type("Interviews", "6")
+  expect marked(tab, "Interview") == "Ann, Di, Ed, Ben, Cy"
+}
+
+test "a sheet with tabs can have commas in its names, and a score of zero counts" {
+  tab = open_with("\tAsh\tBirch\nLee, Jo\t60\t70\nKim\t62\nRoy\t\t72\nSam\t0", 1)
+  expect shown(tab, ".reviewers tbody tr") == ["Ash 3 1 +5.00", "Birch 2 1 −5.00"]
+  expect shown(tab, ".ranking tbody tr") == [
+    "1 Kim Tied at the line 67.00 3 62.00",
+    "1 Roy Tied at the line 67.00 1 72.00",
+    "3 Lee, Jo 65.00 2 65.00",
+    "4 Sam 5.00 4 0.00",
+  ]
+  expect shown(tab, ".thin")
+    == ["A comparison between reviewers rests on this file alone: “Lee, Jo”."]
+}
+
+test "a mistake takes the place of all results, and leaves the text" {
+  tab = open_tab("/")
+  bad = "is a bad score. Scores run from 0 to 100, with at most two decimals."
+  mistakes: List<(Text, Text)> = [
+    ("Name,Ash,ash", "Line 1: The reviewer “ash” is named twice."),
+    ("Name,Ash,,Birch", "Line 1: A reviewer’s name is missing."),
+    ("Name,Ash", "Line 1: There must be at least 2 reviewers after the heading."),
+    (",a,b,c,d,e,f,g,h,i,j,k,l,m", "Line 1: There can be at most 12 reviewers."),
+    ("Name,Ash,Birch\nAnn,3,n/a", "Line 2: “n/a”, from Birch for Ann, {bad}"),
+    ("Name,Ash,Birch\nAnn,100.5", "Line 2: “100.5”, from Ash for Ann, {bad}"),
+    ("Name,Ash,Birch\nAnn,3.125", "Line 2: “3.125”, from Ash for Ann, {bad}"),
+    ("Name,Ash,Birch\nAnn,3,4,5", "Line 2: “5”, for Ann, is a score under no reviewer."),
+    ("Name,Ash,Birch\n,3,4", "Line 2: The applicant’s name is missing."),
+    ("Name,Ash,Birch\nAnn,3\n\n ann ,,4", "Line 4: The applicant “ann” is named twice."),
+  ]
+  for (text, message) in mistakes {
+    enter(tab, thin_sheet)
+    enter(tab, text)
+    expect shown(tab, ".findings") == [message] and tab.value("Your scores") == text
+  }
+}
+
+test "the largest sheet is listed in full, and one more applicant is refused" {
+  set_time_limit(120s)
+  tab = open_with(round_robin(300), 6)
+  expect shown(tab, ".reviewers td:last-child").join(" ")
+    == "+5.50 +4.50 +3.50 +2.50 +1.50 +0.50 −0.50 −1.50 −2.50 −3.50 −4.50 −5.50"
+  ranking = shown(tab, ".ranking tbody tr")
+  expect ranking[..2] == ["1 A300 Interview 81.50 7 81.50", "2 A299 Interview 81.25 1 86.25"]
+  expect ranking.size == 300 and ranking[299] == "300 A1 6.75 300 1.75"
+  expect shown(tab, ".thin") == []
+  enter(tab, round_robin(301))
+  expect shown(tab, ".findings") == ["Line 302: There can be at most 300 applicants."]
+}
