@@ -1,8 +1,11 @@
 // A real committee's scores. Nothing is known of their merit, so nothing here is gold.
+import ../desk/desk
 import ../own/findings { Findings }
 import ../parts/sliders { Slider }
 import ../rules/own/places { Interviews, max_interviews }
 import ../rules/own/scores { max_applicants, max_reviewers, min_reviewers }
+import ../rules/people { Reviewer, candidates, name_of }
+import ../rules/sheet { Sheet }
 
 const hint = "Applicant,Ash,Birch,Cedar\nAnn,3,4\nBen,3.5\nCy,,4.5,4"
 
@@ -18,6 +21,17 @@ pub view OwnSearch() {
     </div>
     <Figure/>
   </section>
+}
+
+fn written_out(sheet: Sheet) -> Text {
+  var text = "Applicant,{Reviewer.all.map(reviewer => reviewer.label).join(",")}"
+  for file in candidates() {
+    cells =
+      Reviewer.all.map(reviewer => sheet.score(reviewer, file).map(score => "{score}") else "")
+    text.add("\n{name_of(file)},{cells.join(",")}")
+  }
+
+  text
 }
 
 view Figure() {
@@ -53,6 +67,7 @@ view Figure() {
         at={@interviews}
         on.slide={@interviews = value}
       />
+      <button on.click={@text = written_out(desk.sheet)}>"Copy the desk’s scores"</button>
     </div>
     <Findings text={@text} interviews={@interviews}/>
   </figure>

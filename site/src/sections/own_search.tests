@@ -1,4 +1,5 @@
 import test_tabs { BrowserTab, css, open_tab }
+import ../desk/steps { choose }
 import ../rules/own/examples { round_robin }
 
 with test_tabs
@@ -154,4 +155,55 @@ test "the largest sheet is listed in full, and one more applicant is refused" {
   expect shown(tab, ".thin") == []
   enter(tab, round_robin(301))
   expect shown(tab, ".findings") == ["Line 302: There can be at most 300 applicants."]
+}
+
+test "the desk's scores are copied only when asked for, and the box never changes the desk" {
+  set_time_limit(120s)
+  tab = open_tab("/")
+  tab.click("Copy the desk’s scores")
+  expect shown(tab, ".groups li") == ["Stone", "Marsh", "Brook", "Vale"]
+  expect shown(tab, ".proposed li").size == 3
+  (copied, findings) = (tab.value("Your scores"), shown(tab, ".findings"))
+  choose(tab, "stone", "Ada", "Share with Marsh")
+  choose(tab, "marsh", "Bao", "Share with Brook")
+  choose(tab, "brook", "Cleo", "Share with Vale")
+  expect tab.value("Your scores") == copied and shown(tab, ".findings") == findings
+
+  others = tab.texts(css("main > :not(#own)"))
+  tab.click("Copy the desk’s scores")
+  expect shown(tab, ".reviewers tbody tr")
+    == ["Stone 6 1 +12.00", "Marsh 7 2 −7.00", "Brook 7 2 +5.00", "Vale 7 1 −10.00"]
+  expect shown(tab, ".ranking tbody tr")[..7] == [
+    "1 Femi Interview 75.00 5 63.00",
+    "2 Uma Interview 73.00 7 61.00",
+    "3 Kofi Interview 71.00 9 59.00",
+    "4 Ines Interview 69.00 11 57.00",
+    "5 Priya Interview 67.00 1 77.00",
+    "6 Sami Interview 65.00 8 60.00",
+    "7 Dev 63.00 2 73.00",
+  ]
+  expect shown(tab, ".thin b") == ["Ada, Bao and Cleo"]
+  expect tab.count(css("#desk .deserving")) > 0
+    and tab.count(css("#own :is(.deserving, .try)")) == 0
+
+  enter(tab, thin_sheet)
+  tab.type("Interviews", "2")
+  expect tab.texts(css("main > :not(#own)")) == others
+}
+
+test "the copy has just what the cards show, whatever the desk's method and sliders" {
+  set_time_limit(120s)
+  tab = open_tab("/")
+  choose(tab, "stone", "Ada", "Share with Vale")
+  tab.type(css("#desk [aria-label='Personal taste']"), "10")
+  tab.type(css("#desk .by-marsh input"), "15")
+  tab.click(css("#desk button", text: "Level the averages"))
+  tab.click("Copy the desk’s scores")
+  text = tab.value("Your scores")
+  rows = text.lines().map(line => line.split(',').list())
+  for column, reviewer in Reviewer.all {
+    copied = rows[1..].filter(row => row[column + 1] != "").map(row => "{row[0]} {row[column + 1]}")
+    expect rows[0][column + 1] == reviewer.label
+    expect copied == tab.texts(css(".pile.by-{reviewer.name} .file")).sorted()
+  }
 }
