@@ -31,7 +31,8 @@ fn explain(problem: Problem) -> Text {
 pub view Findings(text: Str, interviews: Interviews) {
   live contents = contents_of(text)
 
-  <div class="findings">
+  // A browser that translates the page would send these names away.
+  <div class="findings" translate="no">
     <p class="mistake" role="status">
       if @contents is :mistaken(mistake) { "Line {mistake.line}: {explain(mistake.problem)}" }
     </p>

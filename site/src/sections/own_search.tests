@@ -1,4 +1,4 @@
-import test_tabs { BrowserTab, css, open_tab }
+import test_tabs { BrowserTab, css, open_blank_tab, open_tab }
 import ../desk/steps { choose }
 import ../rules/own/examples { round_robin }
 
@@ -79,6 +79,7 @@ test "a thin chain is corrected, ranked and warned of, and a tie at the line isn
 }
 
 test "with no chain there are groups and a proposal, and making it brings the ranking back" {
+  set_time_limit(120s)
   broken = thin_sheet.replace("Cy,,4.5,4", "Cy,,4.5")
   tab = open_with(broken, 3)
   expect shown(tab, ".groups li") == ["Ash and Birch", "Cedar, Elm and Fir"]
@@ -123,6 +124,7 @@ test "a sheet with tabs can have commas in its names, and a score of zero counts
 }
 
 test "a mistake takes the place of all results, and leaves the text" {
+  set_time_limit(120s)
   tab = open_tab("/")
   bad = "is a bad score. Scores run from 0 to 100, with at most two decimals."
   mistakes: List<(Text, Text)> = [
@@ -205,5 +207,75 @@ test "the copy has just what the cards show, whatever the desk's method and slid
     copied = rows[1..].filter(row => row[column + 1] != "").map(row => "{row[0]} {row[column + 1]}")
     expect rows[0][column + 1] == reviewer.label
     expect copied == tab.texts(css(".pile.by-{reviewer.name} .file")).sorted()
+  }
+}
+
+test "the sheet isn't stored, put in the address or offered to the browser's services" {
+  set_time_limit(120s)
+  tab = open_tab("/")
+  loaded = tab.received_text()
+  enter(tab, thin_sheet)
+  tab.type("Interviews", "3")
+  expect tab.received_text() == loaded and tab.address() == "/" and tab.copied() is none
+  expect tab.stored_keys(:local) == [] and tab.stored_keys(:session) == []
+  expect tab.attribute("Your scores", "spellcheck") == "false"
+  expect tab.attribute("Your scores", "autocomplete") == "off"
+  expect tab.count(css("#own [translate=no] .ranking")) == 1
+  tab.reload()
+  expect tab.value("Your scores") == "" and tab.value("Interviews") == "6"
+}
+
+test "results follow the box and the interviews, and not the desk or what was typed before" {
+  set_time_limit(120s)
+  expected = shown(open_with(thin_sheet, 3), ".findings")
+  tab = open_with("Name,Birch,Ash,Oak\nHal,1,2\nBen,,3,9\nAnn,4", 30)
+  tab.type(css("#desk [aria-label='Personal taste']"), "10")
+  tab.type(css("#desk .by-marsh input"), "15")
+
+  // This goes straight from one ranking to the next, with no empty box in between.
+  tab.press_in("Your scores", "ctrl+a")
+  tab.paste("Your scores", thin_sheet)
+  tab.type("Interviews", "3")
+  expect shown(tab, ".findings") == expected
+}
+
+test "the section works by keyboard" {
+  set_time_limit(120s)
+  tab = open_tab("/")
+  tab.type("Your scores", "Name,Ash,Birch\nAnn,3,4\nBen,")
+  expect shown(tab, ".unread") == ["Ben"]
+  tab.press("9")
+  expect marked(tab, "Interview") == "Ben, Ann"
+  tab.press("tab")
+  expect tab.is_focused("Interviews")
+  tab.press("home")
+  expect tab.value("Interviews") == "1" and marked(tab, "Interview") == "Ben"
+  tab.press("end")
+  expect tab.value("Interviews") == "30"
+  tab.press("tab")
+  tab.press("enter")
+  expect shown(tab, ".groups li").size == 4
+}
+
+test "with long names and wide figures, every kind of result fits the screen" {
+  set_time_limit(5m)
+  tab = open_blank_tab()
+  tab.add_touch_screen()
+  tab.visit("/")
+  long = "Wolfeschlegelsteinhausen".repeat(4)
+  sheets: List<(Text, Text)> = [
+    (",{long},B,C\n{long},0,100\nAl,,0,100\nBo,100\nCy,100\nDi,,,0\n{long}2", ".tied"),
+    (",{long},B\n{long},0\nAl,,100", ".proposed"),
+    (",{long},B\n{long},{long}", ".mistake:not(:empty)"),
+    (round_robin(120), ".ranking"),
+  ]
+  for (text, result) in sheets {
+    enter(tab, text)
+    tab.type("Interviews", "1")
+    expect tab.count(css("#own {result}")) > 0
+    for width in [320, 832] {
+      tab.resize(width, 800)
+      expect not tab.overflows_horizontally(css("html, #own :is(figure, .scores)"))
+    }
   }
 }
