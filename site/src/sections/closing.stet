@@ -31,10 +31,10 @@ pub view Closing() {
         <b>"The model. "</b>
         "A score is the candidate’s merit, less the reviewer’s harshness, plus that reviewer’s taste "
         "for that file. “Use shared files” finds the differences in harshness that best fit the "
-        "visible scores, by least squares. Files are ranked to a tenth of a point, and ties go by "
-        "the alphabet. In the invented committees, every harshness from −{max_harshness} to "
-        "{max_harshness} is equally likely, and their results are never rounded to 0%, 100% or a "
-        "perfect 6.0."
+        "visible scores, by least squares. Invented files are ranked to a tenth of a point, and "
+        "their ties go by the alphabet. In the invented committees, every harshness from "
+        "−{max_harshness} to {max_harshness} is equally likely, and their results are never rounded "
+        "to 0%, 100% or a perfect 6.0."
       </p>
       <p>
         <b>"What it leaves out. "</b>
