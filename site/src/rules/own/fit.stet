@@ -35,34 +35,51 @@ fn rounded(total: Integer, count: Integer) -> Hundredths {
   total.div_rounded(count, :half_up)?.to_int() else panic("a chain gives the fit one answer")
 }
 
-// There's a row for each reviewer, with a factor for each correction and then what they add up to.
+// A reviewer's equation has a factor for each correction, and then what they add up to.
 // It says that the reviewer's corrected scores are, in all, no higher or lower than their files'
 // corrected averages. Adding 1 to every factor also makes the corrections add up to zero.
-fn equations(sheet: OwnSheet) -> List<List<Int>> {
-  size = sheet.reviewers.size
-  List.filled_by(size, reviewer => equation(sheet.applicants, reviewer, size))
+fn equation(sheet: OwnSheet, reviewer: Int) -> List<Int> {
+  proved require 0 <= reviewer < sheet.reviewers.size
+  claim never panics
+
+  List.filled_by(sheet.reviewers.size + 1, column => term(sheet, reviewer, column))
 }
 
-fn equation(files: [Applicant], reviewer: Int, size: Size) -> List<Int> {
-  // Someone with no scores is held at zero, where they affect nobody.
-  if not files.any(file => file.is_read_by(reviewer)) {
-    return List.filled_by(size + 1, column => if column == reviewer { 1 } else { 0 })
-  }
+fn equations(sheet: OwnSheet) -> List<List<Int>> {
+  claim never panics
+  claim result.size == sheet.reviewers.size
+  claim every reviewer, row in result { row == equation(sheet, reviewer) }
 
-  var row = List.filled_by(size, other => 1 + files.sum(file => factor(file, reviewer, other)))
-  row.push(files.sum(file => shortfall(file, reviewer)))
-  row
+  List.filled_by(sheet.reviewers.size, reviewer => equation(sheet, reviewer))
+}
+
+fn term(sheet: OwnSheet, reviewer: Int, column: Int) -> Int {
+  proved require 0 <= reviewer < sheet.reviewers.size
+  claim never panics
+
+  files = sheet.applicants
+
+  // Someone with no scores is held at zero, where they affect nobody.
+  if not files.any(file => file.is_read_by(reviewer)) { return Int(column == reviewer) }
+  if column == sheet.reviewers.size { return files.sum(file => shortfall(file, reviewer)) }
+  1 + files.sum(file => factor(file, reviewer, column))
 }
 
 // How far the other's correction lifts the reviewer's score above the file's average.
 fn factor(file: Applicant, reviewer: Int, other: Int) -> Int {
+  claim never panics
+  claim result.abs() <= whole
+
   if not file.is_read_by(reviewer) or not file.is_read_by(other) { return 0 }
   (if other == reviewer { whole } else { 0 }) - whole / file.reader_count()
 }
 
 // How far the reviewer's raw score is below the file's raw average.
 fn shortfall(file: Applicant, reviewer: Int) -> Int {
-  score = file.scores[reviewer] else return 0
+  claim never panics
+  claim result.abs() <= whole * max_reviewers * 10_000
+
+  some(some(score)) = file.scores.get(reviewer) else return 0
   whole / file.reader_count() * file.total() - whole * score
 }
 
@@ -87,4 +104,36 @@ fn solve(system: [List<Int>]) -> Fit {
   }
 
   Fit { numerators: rows.map(row => row[system.size]), denominator: previous }
+}
+
+pub proof fn fit_ignores_line_order(a: OwnSheet, b: OwnSheet) {
+  require a.reviewers == b.reviewers and is_permutation(a.applicants, b.applicants)
+  require are_all_joined(a.applicants, a.scorers()) and are_all_joined(b.applicants, b.scorers())
+  require Fit(a) returns _ and Fit(b) returns _
+  claim Fit(a) == Fit(b)
+
+  prove every reviewer in 0..a.reviewers.size, column in 0..=a.reviewers.size {
+    term(a, reviewer, column) == term(b, reviewer, column)
+  } by {
+    term_ignores_line_order(a, b, reviewer, column)
+  }
+
+  prove every reviewer in 0..a.reviewers.size { equation(a, reviewer) == equation(b, reviewer) }
+  prove equations(a) == equations(b)
+}
+
+proof fn term_ignores_line_order(a: OwnSheet, b: OwnSheet, reviewer: Int, column: Int) {
+  require a.reviewers == b.reviewers and is_permutation(a.applicants, b.applicants)
+  require 0 <= reviewer < a.reviewers.size and 0 <= column <= a.reviewers.size
+  claim term(a, reviewer, column) == term(b, reviewer, column)
+
+  prove a.applicants.any(file => file.is_read_by(reviewer))
+    == b.applicants.any(file => file.is_read_by(reviewer))
+
+  permutation_sum(a.applicants, b.applicants, file => shortfall(file, reviewer))
+  permutation_sum(a.applicants, b.applicants, file => factor(file, reviewer, column))
+  prove a.applicants.sum(file => shortfall(file, reviewer))
+    == b.applicants.sum(file => shortfall(file, reviewer))
+  prove a.applicants.sum(file => factor(file, reviewer, column))
+    == b.applicants.sum(file => factor(file, reviewer, column))
 }

@@ -94,3 +94,9 @@ proof fn position_is_within_tie(ordered: [Averages], at: Int) {
   prove ordered[at..].count(other => other.corrected > ordered[at].corrected) == 0
   prove ordered[..at + 1].count(other => other.corrected >= ordered[at].corrected) == at + 1
 }
+
+pub proof fn rank_ignores_order(a: [Averages], b: [Averages], interviews: Interviews) {
+  require is_permutation(a, b)
+  require rank(a, interviews) returns _ and rank(b, interviews) returns _
+  claim every standing in rank(a, interviews) { rank(b, interviews).has(standing) }
+}

@@ -1,9 +1,9 @@
 // All that the page says about a real committee's sheet.
 import ../tenths { divide_rounded }
-import ./fit { Fit }
+import ./fit { Fit, fit_ignores_line_order }
 import ./groups { Reading, groups, joining_readings, thin_links }
-import ./joins { are_all_joined }
-import ./places { Averages, Interviews, Standing, rank }
+import ./joins { are_all_joined, are_joined, joins_last }
+import ./places { Averages, Interviews, Standing, rank, rank_ignores_order }
 import ./scores { Applicant, Hundredths, OwnSheet }
 
 pub type Report =
@@ -23,10 +23,11 @@ pub fn report_on(sheet: OwnSheet, interviews: Interviews) -> Report uses nothing
 
   // Everyone who has a score is ranked, once.
   claim if result is :ranked(_, standings, _) {
-    is_permutation(
-      standings.map(standing => standing.averages.name),
-      sheet.applicants.filter(file => file.reader_count() > 0).map(file => file.name),
-    )
+    standings == rank(field_of(sheet, Fit(sheet)), interviews)
+      and is_permutation(
+        standings.map(standing => standing.averages.name),
+        sheet.applicants.filter(file => file.reader_count() > 0).map(file => file.name),
+      )
   }
 
   apart = groups(sheet)
@@ -37,17 +38,22 @@ pub fn report_on(sheet: OwnSheet, interviews: Interviews) -> Report uses nothing
     if scorers.has(reviewer) { some(fit.correction(reviewer)) } else { none }
   })
 
-  scored = sheet.applicants.filter(file => file.reader_count() > 0)
-  field = scored.map(file => averages(file, fit))
+  field = field_of(sheet, fit)
   standings = rank(field, interviews)
   proof {
     placed = standings.map(standing => standing.averages)
     permutation_map(placed, field, own => own.name)
     prove placed.map(own => own.name) == standings.map(standing => standing.averages.name)
-    prove field.map(own => own.name) == scored.map(file => file.name)
   }
 
   :ranked(corrections, standings, thin_links(sheet))
+}
+
+fn field_of(sheet: OwnSheet, fit: Fit) -> List<Averages> {
+  claim result.map(own => own.name)
+    == sheet.applicants.filter(file => file.reader_count() > 0).map(file => file.name)
+
+  sheet.applicants.filter(file => file.reader_count() > 0).map(file => averages(file, fit))
 }
 
 fn averages(file: Applicant, fit: Fit) -> Averages {
@@ -56,4 +62,30 @@ fn averages(file: Applicant, fit: Fit) -> Averages {
     corrected: fit.corrected_average(file),
     raw: divide_rounded(file.total(), file.reader_count()),
   }
+}
+
+// Reordering the lines of applicants changes nobody's correction, score, place or mark.
+pub proof fn line_order_is_ignored(a: OwnSheet, b: OwnSheet, interviews: Interviews) {
+  require a.reviewers == b.reviewers and is_permutation(a.applicants, b.applicants)
+  require report_on(a, interviews) returns _ and report_on(b, interviews) returns _
+  claim if report_on(a, interviews) is :ranked(corrections, standings, _) {
+    report_on(b, interviews) is :ranked(same, reordered, _)
+      and same == corrections
+      and every standing in standings { reordered.has(standing) }
+  }
+
+  if not are_all_joined(a.applicants, a.scorers()) { return }
+  prove every one in b.scorers() { a.scorers().has(one) }
+  prove every one in a.scorers() { b.scorers().has(one) }
+  prove every one in b.scorers(), other in b.scorers() { are_joined(b.applicants, one, other) } by {
+    joins_last(a.applicants, b.applicants, one, other)
+  }
+
+  fit_ignores_line_order(a, b)
+  fit = Fit(a)
+  permutation_filter(a.applicants, b.applicants, file => file.reader_count() > 0)
+  scored_a = a.applicants.filter(file => file.reader_count() > 0)
+  scored_b = b.applicants.filter(file => file.reader_count() > 0)
+  permutation_map(scored_a, scored_b, file => averages(file, fit))
+  rank_ignores_order(field_of(a, fit), field_of(b, fit), interviews)
 }

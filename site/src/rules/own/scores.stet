@@ -8,7 +8,7 @@ pub type Hundredths = Int
 pub type Score = Hundredths where 0 <= it <= 10_000
 
 // There's a place in `scores` for each reviewer, which is none if they didn't read the file.
-pub data Applicant { name: Text, scores: List<Score?> }
+pub data Applicant { name: Text, scores: List<Score?> } where scores.size <= max_reviewers
 
 pub data OwnSheet { reviewers: List<Text>, applicants: List<Applicant> }
   where min_reviewers <= reviewers.size <= max_reviewers
