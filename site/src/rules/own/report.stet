@@ -21,6 +21,8 @@ pub fn report_on(sheet: OwnSheet, interviews: Interviews) -> Report uses nothing
       }
   }
 
+  claim if result is :ranked(_, _, _) { Fit(sheet) returns _ }
+
   // Everyone who has a score is ranked, once.
   claim if result is :ranked(_, standings, _) {
     standings == rank(field_of(sheet, Fit(sheet)), interviews)
@@ -81,6 +83,11 @@ pub proof fn line_order_is_ignored(a: OwnSheet, b: OwnSheet, interviews: Intervi
     joins_last(a.applicants, b.applicants, one, other)
   }
 
+  prove are_all_joined(b.applicants, b.scorers())
+  prove report_on(a, interviews) is :ranked(_, _, _)
+    and report_on(b, interviews) is :ranked(_, _, _)
+  prove Fit(a) returns _
+  prove Fit(b) returns _
   fit_ignores_line_order(a, b)
   fit = Fit(a)
   permutation_filter(a.applicants, b.applicants, file => file.reader_count() > 0)
