@@ -114,26 +114,7 @@ pub proof fn fit_ignores_line_order(a: OwnSheet, b: OwnSheet) {
 
   prove every reviewer in 0..a.reviewers.size, column in 0..=a.reviewers.size {
     term(a, reviewer, column) == term(b, reviewer, column)
-  } by {
-    term_ignores_line_order(a, b, reviewer, column)
   }
 
-  prove every reviewer in 0..a.reviewers.size { equation(a, reviewer) == equation(b, reviewer) }
   prove equations(a) == equations(b)
-}
-
-proof fn term_ignores_line_order(a: OwnSheet, b: OwnSheet, reviewer: Int, column: Int) {
-  require a.reviewers == b.reviewers and is_permutation(a.applicants, b.applicants)
-  require 0 <= reviewer < a.reviewers.size and 0 <= column <= a.reviewers.size
-  claim term(a, reviewer, column) == term(b, reviewer, column)
-
-  prove a.applicants.any(file => file.is_read_by(reviewer))
-    == b.applicants.any(file => file.is_read_by(reviewer))
-
-  permutation_sum(a.applicants, b.applicants, file => shortfall(file, reviewer))
-  permutation_sum(a.applicants, b.applicants, file => factor(file, reviewer, column))
-  prove a.applicants.sum(file => shortfall(file, reviewer))
-    == b.applicants.sum(file => shortfall(file, reviewer))
-  prove a.applicants.sum(file => factor(file, reviewer, column))
-    == b.applicants.sum(file => factor(file, reviewer, column))
 }

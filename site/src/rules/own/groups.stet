@@ -106,7 +106,6 @@ pub fn joining_readings(sheet: OwnSheet) -> List<Reading> {
   prove every group in apart[1..] {
     sheet.scorers().has(group[0]) and not sheet.applicants[row].is_read_by(group[0])
   } by {
-    prove not first.has(group[0]) and first.has(first[0])
     if sheet.applicants[row].is_read_by(group[0]) {
       joins.sharing_joins(sheet.applicants, first[0], group[0])
     }

@@ -33,8 +33,6 @@ pub spec fn are_all_joined(files: [Applicant], reviewers: [Int]) -> Bool {
 proof fn chain_joins(files: [Applicant], chain: Chain, a: Int, b: Int) {
   require is_chain(files, chain.reviewers, a, b)
   claim are_joined(files, a, b)
-
-  unfold are_joined(files, a, b)
 }
 
 pub proof fn joined_to_self(files: [Applicant], a: Int) {
@@ -91,7 +89,6 @@ pub proof fn joined_agree(files: [Applicant], labels: [Int], a: Int, b: Int) {
   require readers_agree(files, labels) and 0 <= a < labels.size and 0 <= b < labels.size
   claim if are_joined(files, a, b) { labels[a] == labels[b] }
 
-  unfold are_joined(files, a, b)
   prove every chain: Chain {
     if is_chain(files, chain.reviewers, a, b) { labels[a] == labels[b] }
   } by {
@@ -110,11 +107,4 @@ pub proof fn joins_last(before: [Applicant], after: [Applicant], a: Int, b: Int)
   }
 
   claim if are_joined(before, a, b) { are_joined(after, a, b) }
-
-  unfold are_joined(before, a, b)
-  prove every chain: Chain {
-    if is_chain(before, chain.reviewers, a, b) { are_joined(after, a, b) }
-  } by {
-    chain_joins(after, chain, a, b)
-  }
 }

@@ -90,9 +90,6 @@ proof fn position_is_within_tie(ordered: [Averages], at: Int) {
 
   claim ordered.count(other => other.corrected > ordered[at].corrected) <= at
   claim ordered.count(other => other.corrected >= ordered[at].corrected) > at
-
-  prove ordered[at..].count(other => other.corrected > ordered[at].corrected) == 0
-  prove ordered[..at + 1].count(other => other.corrected >= ordered[at].corrected) == at + 1
 }
 
 pub proof fn rank_ignores_order(a: [Averages], b: [Averages], interviews: Interviews) {

@@ -83,16 +83,9 @@ pub proof fn line_order_is_ignored(a: OwnSheet, b: OwnSheet, interviews: Intervi
     joins_last(a.applicants, b.applicants, one, other)
   }
 
-  prove are_all_joined(b.applicants, b.scorers())
   prove report_on(a, interviews) is :ranked(_, _, _)
     and report_on(b, interviews) is :ranked(_, _, _)
-  prove Fit(a) returns _
-  prove Fit(b) returns _
   fit_ignores_line_order(a, b)
   fit = Fit(a)
-  permutation_filter(a.applicants, b.applicants, file => file.reader_count() > 0)
-  scored_a = a.applicants.filter(file => file.reader_count() > 0)
-  scored_b = b.applicants.filter(file => file.reader_count() > 0)
-  permutation_map(scored_a, scored_b, file => averages(file, fit))
   rank_ignores_order(field_of(a, fit), field_of(b, fit), interviews)
 }
