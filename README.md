@@ -6,8 +6,8 @@ reviewers split 24 invented applications, whose merit you can see and they can't
 Read from the top, and try each figure. You make a reviewer harsher, level the averages and see that
 fail, and then chair the committee. At its desk, drag a file to another pile to share or move it, or
 click it (or press Enter) for a menu. A finger rests on a file to lift it, and Escape calls a drag
-off. The last figure tries six plans, and yours, on 300 invented committees. Nothing is saved, so a
-reload starts the essay over.
+off. The next figure tries six plans, and yours, on 300 invented committees, and the last takes your
+own committee's scores. Nothing is saved, so a reload starts the essay over.
 
 It's written in Stet, whose pages are experimental, and has only been tried in Chromium.
 
@@ -80,11 +80,32 @@ These are proved of the desk itself, in site/src/desk/desk.stet, the only file t
 - A drop does at most one thing, which is to share or move the held file, as the reader chose. It
   offers the file to the pile that was last aimed at, and does nothing if there's none. (piles.stet)
 
-**Where the proofs stop.** Apart from estimating and ranking, they cover only the calls that return.
-They trust Stet's libraries, and those about the desk trust its experimental model of a page. No
-claim says what's drawn, or that a button calls the function that it should. Any file can make
-a new search with other merits, so only tests show that the other figures keep the essay's. Views
-can read the hidden truth, so only tests show that they don't pass it off as an estimate.
+These are proved of any committee's own sheet, once it has been read, in site/src/rules/own.
+
+- **It gets corrections exactly when a chain,** of any length, joins everyone who has scores. Then
+  just those reviewers get one, and every applicant who has a score is ranked once. (report.stet)
+- **With no chain,** two reviewers are in one group just when a chain joins them. One reading is
+  proposed for each group after the first, of a file that its reviewer hasn't read, and making them
+  all gives a chain, whatever the scores. (groups.stet)
+- **A file is a thin link** just when those who have scores wouldn't all be joined without it.
+  (groups.stet)
+- **Places and marks follow from the scores,** by the rules above. Nobody gets a worse place or mark
+  than someone whose score is no higher, no interview goes unused, and no more people are marked
+  "Interview" than there are interviews. (places.stet)
+- **Reordering the lines of applicants** changes nobody's correction, score, place or mark.
+  Reordering the columns is only tested. (report.stet)
+
+The compiler also checks that the results are worked out from just the sheet and the interviews, and
+that the page makes no request, loads no address from its markup, and uses neither storage nor the
+clipboard (package.stet). That doesn't cover style sheets, or the direct access to the browser that
+dragging needs.
+
+**Where the proofs stop.** Apart from the invented figures' estimating and ranking, they cover only
+the calls that return. They trust Stet's libraries, and those about the desk trust its experimental
+model of a page. No claim says what's drawn, or that a button calls the function that it should. Any
+file can make a new search with other merits, so only tests show that the other figures keep the
+essay's. Views can read the hidden truth, so only tests show that they don't pass it off as an
+estimate.
 
 ## What's only tested
 
@@ -98,6 +119,14 @@ can read the hidden truth, so only tests show that they don't pass it off as an 
   rules above, the wording of chains, and the numbers that the essay quotes.
 - That it fits screens from 320 pixels wide, and that all that a tooltip says is also in print, for
   readers who have no mouse. (app.tests)
+- For a committee's own sheet: reading it and naming its mistakes; that its corrections and scores
+  are the least-squares fit, rightly rounded, and that a chain always lets that fit finish; that the
+  order of its columns changes nothing; that fewer readings wouldn't join it; and the alphabet.
+- That the section gives those rules just the box and "Interviews", copies what the desk's cards
+  show, changes no other figure and works by keyboard. (own_search.tests)
+
+No test times the largest sheet. Measured by hand in Chromium, 300 applicants with 12 scores each
+take about 0.4 s to paste and 0.1 s for each edit.
 
 Other indexes and sums, such as those in the views and the trials, are checked at run time.
 
@@ -132,11 +161,16 @@ In "Your own search":
 
 In site/src, rules/ has the model, with no vars or views, and sections/ has the essay. desk/ and
 contest/ have the state and views of its two large figures, and parts/ has what the figures share.
+rules/own/ and own/ have the rules and views for a committee's own sheet. Its fit is apart from the
+desk's, which is built and proved for four reviewers and rounds to tenths.
 
-The page uses Stet's look, icons, menus, tooltips, extra/data_table, extra/undo and
-extra/sortable/dragging. It leaves these parts:
+The page uses Stet's look, icons, menus, tooltips, extra/data_table, extra/undo, extra/text_order
+and extra/sortable/dragging. It leaves these parts:
 
 - extra/sortable's board, which moves and orders rows that have unique ids. Here a drag usually
   copies a file, a pile can refuse it, and order means nothing.
 - Toasts, since the line under the piles quotes scores that should stay while they're compared.
 - Tabs, since the pickers change a setting of one figure and have no panels.
+- extra/code_view's field, though it numbers its lines. It takes the Tab key, and Enter repeats a
+  line's indent, which under a blank heading would leave the next name missing.
+- extra/data_table's grid, since the sheet is text that's kept as typed, mistakes and all.
