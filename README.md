@@ -24,11 +24,24 @@ reviewer's least-squares correction, and a ranking that's marked for 1 to 30 int
 crosses the line is marked as one, and is never settled by the alphabet. With no chain it gets the
 groups, and the fewest readings that would join them. With a mistake it gets only the first bad line.
 
+Reviewers' copies may be pasted one under another. A later line that repeats the first is ignored.
+Lines with the same name, whatever the capitals, are one applicant, who is shown as first spelled and
+counts once toward the 300. Two people may share a name, so "On more than one line" lists everyone
+whose scores were put together. Twelve full copies should be answered within a second.
+
+**A question for the owner:** what if a reviewer gives one applicant two different scores? Entering
+the lines from the top would let the last one win, but then their order could decide an interview,
+which the second rule below forbids. So the later line is refused, and the message gives both scores.
+The same score again is accepted, and counts once.
+
 These must always hold:
 
 - A committee's sheet never leaves the page, and its results depend only on the box and "Interviews".
 - Reordering its lines of applicants or its reviewers' columns changes nobody's correction, score,
   place or mark.
+- Nor does spreading an applicant's scores over several lines.
+- A sheet that names each applicant once, and has its first line once, gets the same answer as it
+  did before copies could be stacked.
 - It gets corrections exactly when a chain joins everyone who has scores, and making the proposed
   readings always gives that chain.
 
@@ -156,6 +169,11 @@ In "Your own search":
   accents, puts A2 before A10, and is the same in every language.
 - The proposed readings are all of one file, so that every group is compared with the others
   directly.
+- A line repeats the first if its cells are the same, capitals too, apart from the spaces around
+  them and blank cells at the end.
+- An applicant is "On more than one line" if two of their lines have a score, even the same one.
+- A line with no name that follows 300 applicants is refused as one too many, if no name or first
+  line has been repeated. Otherwise it's refused for its missing name.
 
 ## The code
 
