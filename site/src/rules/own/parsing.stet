@@ -21,14 +21,13 @@ pub fn parse_sheet(text: Str) -> OwnSheet? fails Mistake {
   lines = text.lines()
   top = try lines.find_where(line => not cells_of(line, separator_in(line)).is_empty())
   separator = separator_in(lines[top])
-  reviewers = parse_reviewers(cells_of(lines[top], separator)) catch problem {
-    fail Mistake { line: top + 1, problem }
-  }
+  first_line = cells_of(lines[top], separator)
+  reviewers = parse_reviewers(first_line) catch problem { fail Mistake { line: top + 1, problem } }
 
   var applicants = List<Applicant>(), seen = Set<Text>()
   for at in top + 1..lines.size {
     cells = cells_of(lines[at], separator)
-    if cells.is_empty() { continue }
+    if cells.is_empty() or cells == first_line { continue }
     line = at + 1
     if applicants.size == max_applicants { fail Mistake { line, problem: :too_many_applicants } }
     applicants.push(parse_applicant(cells, reviewers, edit seen) catch problem {

@@ -73,6 +73,28 @@ test "spaces, blank lines and blank cells at the end are ignored" {
     }
 }
 
+test "the first line is ignored when it comes again, but counts in the line numbers" {
+  again = each("Name,Ash,Birch", " Name , Ash,Birch,,", "\u{feff}Name,Ash,Birch\r")
+  expect parse_sheet("Name,Ash,Birch\nAnn,3\n{again}\nBen,,4")
+    == parse_sheet("Name,Ash,Birch\nAnn,3\nBen,,4")
+  expect mistake_in("Name,Ash,Birch\nAnn,3\n{again}\nBen,x") == (4, :bad_score("x", "Ben", "Ash"))
+}
+
+test "so it is if its heading is blank, its reviewers are numbers or the sheet is full" {
+  expect parse_sheet(each("\tAsh\tBirch\n\tAsh\tBirch\t", "Name,1,2\nName,1,2"))?.applicants == []
+  full = round_robin(300)
+  expect parse_sheet("{full}\n{full.lines()[0]}") == parse_sheet(full)
+}
+
+test "a line that's only like the first is read as an applicant's" {
+  top = "Name,Ash,Birch\nAnn,3\n"
+  expect mistake_in(top + "Name,Birch,Ash") == (3, :bad_score("Birch", "Name", "Ash"))
+  expect mistake_in(top + "Name,ash,Birch") == (3, :bad_score("ash", "Name", "Ash"))
+  expect mistake_in(top + "Who,Ash,Birch") == (3, :bad_score("Ash", "Who", "Ash"))
+  expect mistake_in(top + each("Name,Ash", "Name,Ash,Birch,Cedar"))
+    == (3, :bad_score("Ash", "Name", "Ash"))
+}
+
 test "300 applicants are read, and one more is refused" {
   expect parse_sheet(round_robin(300) + "\n\n,,")?.applicants.size == 300
   expect mistake_in(round_robin(301)) == (302, :too_many_applicants)
