@@ -1,5 +1,5 @@
 // What the page makes of the box. It's given the text and the interviews, and reads nothing else.
-import ../parts/words { listed }
+import ../parts/words { listed, two_decimals }
 import ../rules/own/groups { Reading }
 import ../rules/own/parsing { Mistake, Problem, parse_sheet }
 import ../rules/own/places { Interviews, alphabetical }
@@ -21,10 +21,10 @@ fn explain(problem: Problem) -> Text {
     :too_few_reviewers => "There must be at least {min_reviewers} reviewers after the heading."
     :too_many_reviewers => "There can be at most {max_reviewers} reviewers."
     :unnamed_applicant => "The applicant’s name is missing."
-    :applicant_twice(name) => "The applicant “{name}” is named twice."
     :too_many_applicants => "There can be at most {max_applicants} applicants."
     :bad_score(cell, applicant, reviewer) => "“{cell}”, from {reviewer} for {applicant}, is a bad score. Scores run from 0 to 100, with at most two decimals."
     :stray_score(cell, applicant) => "“{cell}”, for {applicant}, is a score under no reviewer."
+    :two_scores(earlier, later, applicant, reviewer) => "{reviewer} gives {applicant} {two_decimals(later)} here, but {two_decimals(earlier)} on an earlier line. Keep one score, or use different names if these are two people."
   }
 }
 

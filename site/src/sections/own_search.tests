@@ -137,7 +137,13 @@ test "a mistake takes the place of all results, and leaves the text" {
     ("Name,Ash,Birch\nAnn,3.125", "Line 2: “3.125”, from Ash for Ann, {bad}"),
     ("Name,Ash,Birch\nAnn,3,4,5", "Line 2: “5”, for Ann, is a score under no reviewer."),
     ("Name,Ash,Birch\n,3,4", "Line 2: The applicant’s name is missing."),
-    ("Name,Ash,Birch\nAnn,3\n\n ann ,,4", "Line 4: The applicant “ann” is named twice."),
+    (
+      "Name,Ash,Birch\nAnn,,3\n\n ann ,2,4.5",
+      "Line 4: Birch gives Ann 4.50 here, but 3.00 on an earlier line. Keep one score, or use different names if these are two people.",
+    ),
+    ("Name,Ash,Birch\nAnn,3\nName,Ash,Birch\nAnn,,n/a", "Line 4: “n/a”, from Birch for Ann, {bad}"),
+    ("Name,Ash,Birch\nAnn,3\nName,Birch,Ash", "Line 3: “Birch”, from Ash for Name, {bad}"),
+    ("Name,Ash,Birch\nAnn,3\nAnn,,,5", "Line 3: “5”, for Ann, is a score under no reviewer."),
   ]
   for (text, message) in mistakes {
     enter(tab, thin_sheet)

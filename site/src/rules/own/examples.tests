@@ -37,6 +37,20 @@ pub fn typed(sheet: OwnSheet, separator: Str) -> Text {
   text
 }
 
+// One copy of the sheet for each reviewer, with every applicant's name but only their own scores.
+pub fn stacked(sheet: OwnSheet) -> Text {
+  copies = List.filled_by(sheet.reviewers.size, own => {
+    applicants = sheet.applicants.map(file => Applicant {
+      name: file.name,
+      scores: List.filled_by(file.scores.size, at => if at == own { file.scores[at] } else { none }),
+    })
+
+    typed(OwnSheet { reviewers: sheet.reviewers, applicants }, ",")
+  })
+
+  copies.join("\n")
+}
+
 // A sheet of any size, on which each file has up to `most_readers` readers.
 pub fn random_sheet(
   edit rng: Rng,

@@ -1,5 +1,6 @@
 // Reads the text that a committee types or pastes.
 import unicode
+import ./files { Files }
 import ./scores { Applicant, OwnSheet, Score, max_applicants, max_reviewers, min_reviewers }
 
 pub type Problem =
@@ -8,10 +9,10 @@ pub type Problem =
   | too_few_reviewers
   | too_many_reviewers
   | unnamed_applicant
-  | applicant_twice(name: Text)
   | too_many_applicants
   | bad_score(cell: Text, applicant: Text, reviewer: Text)
   | stray_score(cell: Text, applicant: Text)
+  | two_scores(earlier: Score, later: Score, applicant: Text, reviewer: Text)
 
 // `line` counts from 1, and counts blank lines too.
 pub data Mistake { line: Int, problem: Problem }
@@ -24,18 +25,29 @@ pub fn parse_sheet(text: Str) -> OwnSheet? fails Mistake {
   first_line = cells_of(lines[top], separator)
   reviewers = parse_reviewers(first_line) catch problem { fail Mistake { line: top + 1, problem } }
 
-  var applicants = List<Applicant>(), seen = Set<Text>()
+  var files = Files(), lines_read = 0
   for at in top + 1..lines.size {
     cells = cells_of(lines[at], separator)
-    if cells.is_empty() or cells == first_line { continue }
+    if cells.is_empty() { continue }
+    lines_read += 1
+    if cells == first_line { continue }
     line = at + 1
-    if applicants.size == max_applicants { fail Mistake { line, problem: :too_many_applicants } }
-    applicants.push(parse_applicant(cells, reviewers, edit seen) catch problem {
-      fail Mistake { line, problem }
-    })
+
+    // A line with no name counts as a new applicant only while every line has been one.
+    is_new = if cells[0].is_empty() {
+      lines_read == files.size() + 1
+    } else {
+      files.named(cells[0]) is none
+    }
+
+    if is_new and files.size() == max_applicants {
+      fail Mistake { line, problem: :too_many_applicants }
+    }
+
+    enter_line(edit files, cells, reviewers) catch problem { fail Mistake { line, problem } }
   }
 
-  OwnSheet { reviewers, applicants }
+  OwnSheet { reviewers, applicants: files.applicants() }
 }
 
 fn separator_in(first_line: Str) -> Str {
@@ -62,13 +74,11 @@ fn parse_reviewers(cells: [Text]) -> List<Text> fails Problem {
   copy cells[1..]
 }
 
-fn parse_applicant(cells: [Text], reviewers: [Text], edit seen: Set<Text>) -> Applicant
-    fails Problem {
+fn enter_line(edit files: Files, cells: [Text], reviewers: [Text]) fails Problem {
   require not cells.is_empty()
 
-  name = cells[0]
+  name = files.named(cells[0])?.name else cells[0]
   if name.is_empty() { fail Problem.unnamed_applicant }
-  if not seen.add(unicode.name_key(name)) { fail Problem.applicant_twice(name) }
   var scores = List<Score?>.filled(reviewers.size, none)
   for column, cell in cells[1..] {
     if cell.is_empty() { continue }
@@ -77,7 +87,9 @@ fn parse_applicant(cells: [Text], reviewers: [Text], edit seen: Set<Text>) -> Ap
     scores[column] = score
   }
 
-  Applicant { name, scores }
+  files.enter(Applicant { name, scores }) catch clash {
+    fail Problem.two_scores(clash.earlier, clash.later, name, reviewers[clash.reviewer])
+  }
 }
 
 fn parse_score(cell: Str) -> Score? {

@@ -1,4 +1,4 @@
-import ./examples { Entry, round_robin, sheet_of, typed }
+import ./examples { Entry, round_robin, sheet_of, stacked, typed }
 
 test parse_score {
   "0"                       => 0
@@ -30,22 +30,25 @@ fn mistake_in(text: Str) -> (Int, Problem)? {
 }
 
 test mistake_in {
-  "Name,Ash,ash"                      => (1, :reviewer_twice("ash"))
-  "Name,Émile,éMILE"                  => (1, :reviewer_twice("éMILE"))
-  "Name,Ash,,Birch"                   => (1, :unnamed_reviewer)
-  "Name"                              => (1, :too_few_reviewers)
-  "\n,,\nName,Ash,"                   => (3, :too_few_reviewers)
-  "Name,a,b,c,d,e,f,g,h,i,j,k,l,m"    => (1, :too_many_reviewers)
-  "Name,Ash,Birch\nAnn,3,n/a"         => (2, :bad_score("n/a", "Ann", "Birch"))
-  "Name,Ash,Birch\nAnn,100.5"         => (2, :bad_score("100.5", "Ann", "Ash"))
-  "Name,Ash,Birch\nAnn,3.125"         => (2, :bad_score("3.125", "Ann", "Ash"))
-  "Name,Ash,Birch\nAnn,3,4,5"         => (2, :stray_score("5", "Ann"))
-  "Name,Ash,Birch,\nAnn,3,4,,5"       => (2, :stray_score("5", "Ann"))
-  "Name,Ash,Birch\n,3,4"              => (2, :unnamed_applicant)
-  "Name,Ash,Birch\nAnn,3\n\n ann ,,4" => (4, :applicant_twice("ann"))
-  "Name,Ash,Birch\nAnn,x\n,3"         => (2, :bad_score("x", "Ann", "Ash"))
-  "Name,Ash,Birch\n\"Lee, Jo\",3"     => (2, :bad_score("Jo\"", "\"Lee", "Ash"))
-  "Ash,Ash,Birch\nAsh,3"              => none
+  "Name,Ash,ash"                        => (1, :reviewer_twice("ash"))
+  "Name,Émile,éMILE"                    => (1, :reviewer_twice("éMILE"))
+  "Name,Ash,,Birch"                     => (1, :unnamed_reviewer)
+  "Name"                                => (1, :too_few_reviewers)
+  "\n,,\nName,Ash,"                     => (3, :too_few_reviewers)
+  "Name,a,b,c,d,e,f,g,h,i,j,k,l,m"      => (1, :too_many_reviewers)
+  "Name,Ash,Birch\nAnn,3,n/a"           => (2, :bad_score("n/a", "Ann", "Birch"))
+  "Name,Ash,Birch\nAnn,100.5"           => (2, :bad_score("100.5", "Ann", "Ash"))
+  "Name,Ash,Birch\nAnn,3.125"           => (2, :bad_score("3.125", "Ann", "Ash"))
+  "Name,Ash,Birch\nAnn,3,4,5"           => (2, :stray_score("5", "Ann"))
+  "Name,Ash,Birch,\nAnn,3,4,,5"         => (2, :stray_score("5", "Ann"))
+  "Name,Ash,Birch\n,3,4"                => (2, :unnamed_applicant)
+  "Name,Ash,Birch\nAnn,3\n\n ann ,,4"   => none
+  "Name,Ash,Birch\nAnn,3\n\n ann ,4"    => (4, :two_scores(300, 400, "Ann", "Ash"))
+  "Name,Ash,Birch\nAnn,,0\nAnn,1,1\n,3" => (3, :two_scores(0, 100, "Ann", "Birch"))
+  "Name,Ash,Birch\nAnn,3\nANN,4,x"      => (3, :bad_score("x", "Ann", "Birch"))
+  "Name,Ash,Birch\nAnn,x\n,3"           => (2, :bad_score("x", "Ann", "Ash"))
+  "Name,Ash,Birch\n\"Lee, Jo\",3"       => (2, :bad_score("Jo\"", "\"Lee", "Ash"))
+  "Ash,Ash,Birch\nAsh,3"                => none
 }
 
 test "a blank box has no sheet, and no mistake" {
@@ -98,6 +101,36 @@ test "a line that's only like the first is read as an applicant's" {
 test "300 applicants are read, and one more is refused" {
   expect parse_sheet(round_robin(300) + "\n\n,,")?.applicants.size == 300
   expect mistake_in(round_robin(301)) == (302, :too_many_applicants)
+}
+
+test "lines with the same name are one applicant, as first spelled, and blanks erase nothing" {
+  expect parse_sheet(
+    "Name,Ash,Birch\nÉmile\nBen,1\n éMILE ,0\nEmile,5\nÉMILE,,4\némile,,"
+  )?.applicants
+    == [
+      Applicant { name: "Émile", scores: [0, 400] },
+      Applicant { name: "Ben", scores: [100, none] },
+      Applicant { name: "Emile", scores: [500, none] },
+    ]
+}
+
+test "the same score again counts once, however it's written" {
+  expect parse_sheet("Name,Ash,Birch\nAnn,3\nAnn,3.00,4")?.applicants
+    == [Applicant { name: "Ann", scores: [300, 400] }]
+}
+
+test "the limit is on applicants, however many lines they take" {
+  set_time_limit(120s)
+  sheet = parse_sheet(round_robin(300)) else panic("blank")
+  copies = stacked(sheet)
+  expect parse_sheet(copies)?.applicants == sheet.applicants
+  expect mistake_in("{copies}\nA301") == (3613, :too_many_applicants)
+}
+
+test "after 300 applicants, a line with no name is one too many only if nothing was repeated" {
+  full = round_robin(300)
+  expect mistake_in("{full}\n\n{each(",3", "A301,x")}") == (303, :too_many_applicants)
+  expect mistake_in("{full}\n{each("a1", full.lines()[0])}\n,3") == (303, :unnamed_applicant)
 }
 
 test "a sheet reads back as it was typed" (entries: List<Entry>) {

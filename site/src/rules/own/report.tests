@@ -47,6 +47,46 @@ test "reordering lines and columns changes no correction, score, place or mark" 
     == results(typed(sheet, ","), interviews)
 }
 
+// Deals each file's scores at random to three lines, and now and then deals one twice.
+fn spread_out(sheet: OwnSheet, edit rng: Rng) -> Text {
+  first_line = typed(sheet, ",").lines()[0]
+  var lines: List<Text> = [first_line, first_line, ""]
+  for file in sheet.applicants {
+    var parts = List.filled(3, Applicant { name: file.name, scores: file.scores.map(_ => none) })
+    for column, cell in file.scores {
+      for _ in 0..rng.between(1, 2) { parts[rng.below(3)].scores[column] = cell }
+    }
+
+    parts[0].name = file.name.lower_ascii()
+    for line in typed(OwnSheet { reviewers: sheet.reviewers, applicants: parts }, ",")
+        .lines()[1..] {
+      lines.push(line)
+    }
+  }
+
+  rng.shuffle(edit lines)
+  "{first_line}\n{lines.join("\n")}"
+}
+
+test "nor does spreading scores over several lines, in any order and with any capitals" (
+  seed: u32,
+  width: Width,
+  height: Height,
+  interviews: Interviews,
+) {
+  set_time_limit(120s)
+  var rng = random.new(seed)
+  sheet = random_sheet(edit rng, width, height, 4)
+  var found = results(spread_out(sheet, edit rng), interviews)
+  if edit found is some(ranked) {
+    for edit standing in ranked.1 {
+      standing.averages.name = standing.averages.name.upper_ascii()
+    }
+  }
+
+  expect found == results(typed(sheet, ","), interviews)
+}
+
 test "figures that round to the same hundredth share a place" {
   sheet = parse_sheet("Name,Ash,Birch\nBen,1.01,1\nAnn,1.01,1.01\nCy,1,1.01") else panic("blank")
   :ranked(_, standings, _) = report_on(sheet, 2) else panic("no chain")
