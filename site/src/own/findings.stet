@@ -69,6 +69,12 @@ view Results(sheet: OwnSheet, interviews: Interviews) {
       <p class="unread">{list_of(@unread.sorted_by(name => alphabetical(name)))}</p>
     </div>
   }
+  if not sheet.spread.is_empty() {
+    <div>
+      <h3>"On more than one line"</h3>
+      <p class="spread">{list_of(sheet.spread.sorted_by(name => alphabetical(name)))}</p>
+    </div>
+  }
 }
 
 view NoChain(sheet: OwnSheet, groups: List<List<Int>>, proposed: List<Reading>) {

@@ -1,6 +1,7 @@
 import test_tabs { BrowserTab, css, open_blank_tab, open_tab }
 import ../desk/steps { choose }
-import ../rules/own/examples { round_robin }
+import ../rules/own/examples { round_robin, stacked }
+import ../rules/own/parsing { parse_sheet }
 
 with test_tabs
 
@@ -123,6 +124,78 @@ test "a sheet with tabs can have commas in its names, and a score of zero counts
     == ["A comparison between reviewers rests on this file alone: “Lee, Jo”."]
 }
 
+test "an applicant on two lines has one file, and is listed after the other results" {
+  tab = open_with("Name,Ash,Birch\nAnn,3\n\n ann ,,4", 6)
+  expect shown(tab, ".reviewers tbody tr") == ["Ash 1 1 +0.50", "Birch 1 1 −0.50"]
+  expect shown(tab, ".ranking tbody tr") == ["1 Ann Interview 3.50 1 3.50"]
+  expect shown(tab, ".thin b") == ["Ann"] and shown(tab, "[translate=no] .spread") == ["Ann"]
+  expect shown(tab, "h3")
+    == ["A thin chain", "The reviewers", "The ranking", "On more than one line"]
+}
+
+const three_copies = """
+  Name,Ash,Birch,Cedar
+  Ann,70
+  Ben
+  Cy,50
+  Di,72
+  Name,Ash,Birch,Cedar
+  Ann,,80
+  Ben,,60
+  Di,,75
+  Name,Ash,Birch,Cedar
+  BEN,,,65
+  Cy,,,61
+  Di,,,88
+  Ed,,,76
+  Ann
+  """
+
+test "three reviewers' copies are read as one sheet" {
+  tab = open_with(three_copies, 2)
+  expect shown(tab, ".reviewers tbody tr")
+    == ["Ash 3 3 +6.73", "Birch 3 3 +0.33", "Cedar 4 3 −7.07"]
+  expect shown(tab, ".ranking tbody tr") == [
+    "1 Ann Interview 78.53 3 75.00",
+    "2 Di Interview 78.33 1 78.33",
+    "3 Ed 68.93 2 76.00",
+    "4 Ben 59.13 4 62.50",
+    "5 Cy 55.33 5 55.50",
+  ]
+  expect shown(tab, ".spread") == ["Ann, Ben, Cy and Di"]
+  expect shown(tab, "h3") == ["The reviewers", "The ranking", "On more than one line"]
+}
+
+test "lines with no scores put nobody on more than one line, and a line at the end can make a chain" {
+  text = "Name,Ash,Birch\nAnn,4\nBen,2\nHal\nAnn\nCy,,5\nhal,,"
+  tab = open_with(text, 1)
+  expect shown(tab, "h3") == ["No chain", "The reviewers", "Not read yet"]
+  expect shown(tab, ".proposed li") == ["Birch reads Ann’s file."]
+  expect shown(tab, ".unread") == ["Hal"]
+  enter(tab, "{text}\nAnn,,4.5")
+  expect shown(tab, ".reviewers tbody tr") == ["Ash 2 1 +0.25", "Birch 2 1 −0.25"]
+  expect shown(tab, ".ranking tbody tr")
+    == ["1 Cy Interview 4.75 1 5.00", "2 Ann 4.25 2 4.25", "3 Ben 2.25 3 2.00"]
+  expect shown(tab, ".spread") == ["Ann"]
+}
+
+test "those on more than one line are listed by the alphabet, even with no chain" {
+  tab = open_with("Name,Ash,Birch,Cedar\nZoe,1\nA10,1\na2,1\nHal\nCy,,,1\nZoe,,2\nA10,,2\nA2,,2", 1)
+  expect shown(tab, "h3") == ["No chain", "The reviewers", "Not read yet", "On more than one line"]
+  expect shown(tab, ".spread") == ["a2, A10 and Zoe"]
+}
+
+test "copies with tabs and a blank heading can be stacked" {
+  tab = open_with("\tAsh\tBirch\nLee, Jo\t60\nKim\t62\n\tAsh\tBirch\t\nLee, Jo\t\t70\nRoy\t\t72", 1)
+  expect shown(tab, ".reviewers tbody tr") == ["Ash 2 1 +5.00", "Birch 2 1 −5.00"]
+  expect shown(tab, ".ranking tbody tr") == [
+    "1 Kim Tied at the line 67.00 3 62.00",
+    "1 Roy Tied at the line 67.00 1 72.00",
+    "3 Lee, Jo 65.00 2 65.00",
+  ]
+  expect shown(tab, ".spread") == ["“Lee, Jo”"]
+}
+
 test "a mistake takes the place of all results, and leaves the text" {
   set_time_limit(120s)
   tab = open_tab("/")
@@ -163,6 +236,20 @@ test "the largest sheet is listed in full, and one more applicant is refused" {
   expect shown(tab, ".thin") == []
   enter(tab, round_robin(301))
   expect shown(tab, ".findings") == ["Line 302: There can be at most 300 applicants."]
+}
+
+test "twelve copies of the largest sheet are listed in full, and one more applicant is refused" {
+  set_time_limit(120s)
+  copies = stacked(parse_sheet(round_robin(300)) else panic("blank"))
+  tab = open_with(copies, 6)
+  expect shown(tab, ".reviewers td:last-child").join(" ")
+    == "+5.50 +4.50 +3.50 +2.50 +1.50 +0.50 −0.50 −1.50 −2.50 −3.50 −4.50 −5.50"
+  ranking = shown(tab, ".ranking tbody tr")
+  expect ranking[..2] == ["1 A300 Interview 81.50 7 81.50", "2 A299 Interview 81.25 1 86.25"]
+  expect ranking.size == 300
+  expect shown(tab, ".spread") == ["{List.filled_by(299, at => "A{at + 1}").join(", ")} and A300"]
+  enter(tab, "{copies}\nA301")
+  expect shown(tab, ".findings") == ["Line 3613: There can be at most 300 applicants."]
 }
 
 test "the desk's scores are copied only when asked for, and the box never changes the desk" {
@@ -273,6 +360,7 @@ test "with long names and wide figures, every kind of result fits the screen" {
     (",{long},B,C\n{long},0,100\nAl,,0,100\nBo,100\nCy,100\nDi,,,0\n{long}2", ".tied"),
     (",{long},B\n{long},0\nAl,,100", ".proposed"),
     (",{long},B\n{long},{long}", ".mistake:not(:empty)"),
+    (",{long},B\n{long},0\n{long},,100", ".spread"),
     (round_robin(120), ".ranking"),
   ]
   for (text, result) in sheets {

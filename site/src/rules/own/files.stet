@@ -5,7 +5,8 @@ import ./scores { Applicant, Score }
 // A reviewer has given one applicant two scores. If either won, the order of the lines would matter.
 pub data Clash { reviewer: Int, earlier: Score, later: Score }
 
-pub type Files { by_key: Map<Text, Applicant> = Map() }
+// `spread` has the names of those whose scores came from more than one line.
+pub type Files { by_key: Map<Text, Applicant> = Map(), pub readonly spread: Set<Text> = Set() }
 
 pub fn Files.new() -> Files { Files {} }
 
@@ -17,8 +18,14 @@ pub fn Files.named(self, name: Str) -> read Applicant? { @by_key.get(unicode.nam
 pub fn Files.applicants(self) -> List<Applicant> { @by_key.values() }
 
 pub fn Files.enter(edit self, line: Applicant) fails Clash {
-  edit file = @by_key.get_or_insert(unicode.name_key(line.name), line)
-  file.scores = combined(file.scores, line.scores)
+  key = unicode.name_key(line.name)
+  if edit @by_key.get(key) is some(file) {
+    scores = combined(file.scores, line.scores)
+    if file.reader_count() > 0 and line.reader_count() > 0 { @spread.add(file.name) }
+    file.scores = scores
+  } else {
+    @by_key[key] = line
+  }
 }
 
 fn combined(held: [Score?], added: [Score?]) -> List<Score?> fails Clash {

@@ -47,7 +47,7 @@ pub fn parse_sheet(text: Str) -> OwnSheet? fails Mistake {
     enter_line(edit files, cells, reviewers) catch problem { fail Mistake { line, problem } }
   }
 
-  OwnSheet { reviewers, applicants: files.applicants() }
+  OwnSheet { reviewers, applicants: files.applicants(), spread: files.spread.keys() }
 }
 
 fn separator_in(first_line: Str) -> Str {

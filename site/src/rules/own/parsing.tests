@@ -119,6 +119,15 @@ test "the same score again counts once, however it's written" {
     == [Applicant { name: "Ann", scores: [300, 400] }]
 }
 
+fn spread_in(lines: Str) -> List<Text>? { parse_sheet("Name,Ash,Birch\n{lines}")?.spread }
+
+test spread_in {
+  "Ann,3,4\nBen,1"                     => []
+  "Ann,3\nAnn\nBen\nBen,1,2\nCy\nCy,," => []
+  "ann\nAnn,0\nAnn\nANN,,0"            => ["ann"]
+  "Ann,3,4\nAnn,3\nAnn,,4"             => ["Ann"]
+}
+
 test "the limit is on applicants, however many lines they take" {
   set_time_limit(120s)
   sheet = parse_sheet(round_robin(300)) else panic("blank")

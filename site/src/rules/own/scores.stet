@@ -10,7 +10,8 @@ pub type Score = Hundredths where 0 <= it <= 10_000
 // There's a place in `scores` for each reviewer, which is none if they didn't read the file.
 pub data Applicant { name: Text, scores: List<Score?> } where scores.size <= max_reviewers
 
-pub data OwnSheet { reviewers: List<Text>, applicants: List<Applicant> }
+// `spread` names the applicants whose scores came from more than one line.
+pub data OwnSheet { reviewers: List<Text>, applicants: List<Applicant>, spread: List<Text> = [] }
   where min_reviewers <= reviewers.size <= max_reviewers
     and applicants.size <= max_applicants
     and applicants.all(applicant => applicant.scores.size == reviewers.size)
