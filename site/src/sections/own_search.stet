@@ -56,7 +56,9 @@ view Figure() {
     <p id="own-form" class="form">
       "Begin with a heading and {min_reviewers} to {max_reviewers} reviewers’ names. Then give up "
       "to {max_applicants} applicants a line each, with a score from 0 to 100 under each reviewer "
-      "who read the file. Put commas or tabs between the cells."
+      "who read the file. Put commas or tabs between the cells. Reviewers’ copies may be stacked, "
+      "one under another. Lines with the same name are one applicant, so namesakes need different "
+      "names."
     </p>
     <div class="controls">
       <Slider
@@ -67,7 +69,12 @@ view Figure() {
         at={@interviews}
         on.slide={@interviews = value}
       />
-      <button on.click={@text = written_out(desk.sheet)}>"Copy the desk’s scores"</button>
+      <div class="copy">
+        <button aria-describedby="own-copy" on.click={@text = written_out(desk.sheet)}>
+          "Copy the desk’s scores"
+        </button>
+        <small id="own-copy">"This replaces what’s in the box, without asking."</small>
+      </div>
     </div>
     <Findings text={@text} interviews={@interviews}/>
   </figure>

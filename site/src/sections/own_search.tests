@@ -49,6 +49,19 @@ test "the section comes just before the advice, with an empty box, a hint and si
   expect shown(tab, ".findings").join("") == ""
 }
 
+test "the words say that copies may be stacked, and that the desk's scores replace the box" {
+  tab = open_with(thin_sheet, 3)
+  expect tab.has_text(
+    css("#own-form"),
+    each("copies may be stacked", "namesakes need different names"),
+  )
+  expect shown(tab, "button + #own-copy") == ["This replaces what’s in the box, without asking."]
+  expect tab.attribute("Copy the desk’s scores", "aria-describedby") == "own-copy"
+  tab.click("Copy the desk’s scores")
+  expect tab.value("Your scores").lines()[0] == "Applicant,Stone,Marsh,Brook,Vale"
+  expect tab.value("Your scores").lines().size == 25
+}
+
 test "a thin chain is corrected, ranked and warned of, and a tie at the line isn't broken" {
   tab = open_with(thin_sheet, 3)
   expect shown(tab, ".reviewers tr") == [
