@@ -71,12 +71,6 @@ pub fn Files.enter(edit self, line: Applicant) fails Clash {
 
   key = name_key(line.name)
   if edit @by_key.get(key) is some(file) {
-    prove every reviewer, cell in file.scores {
-      if cell is some(score) { is_given(@entered, key, reviewer, score) }
-    } by {
-      if cell is some(score) { prove holds(file.scores, reviewer, score) }
-    }
-
     scores = combined(file.scores, line.scores)
     if file.reader_count() > 0 and line.reader_count() > 0 { @spread.add(file.name) }
     file.scores = scores
@@ -116,11 +110,6 @@ proof fn same_scores(a: [Score?], b: [Score?]) {
   }
 
   claim a == b
-
-  prove every reviewer in 0..a.size { a[reviewer] == b[reviewer] } by {
-    if a[reviewer] is some(score) { prove holds(b, reviewer, score) }
-    if b[reviewer] is some(score) { prove holds(a, reviewer, score) }
-  }
 }
 
 // However the same scores are spread over lines, and in whatever order, they make the same files.
@@ -139,11 +128,8 @@ pub proof fn layout_is_ignored(a: Files, b: Files) {
   claim is_permutation(a.applicants(), b.applicants())
 
   prove every key, file in a.by_key { b.by_key.get(key) == file } by {
-    prove b.by_key.has(key)
     same_scores(file.scores, b.by_key[key].scores)
   }
-
-  prove a.by_key == b.by_key
 
   permutation_of_equal_maps(a.by_key, b.by_key)
 }
