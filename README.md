@@ -93,7 +93,17 @@ These are proved of the desk itself, in site/src/desk/desk.stet, the only file t
 - A drop does at most one thing, which is to share or move the held file, as the reader chose. It
   offers the file to the pile that was last aimed at, and does nothing if there's none. (piles.stet)
 
-These are proved of any committee's own sheet, once it has been read, in site/src/rules/own.
+These are proved of putting a committee's lines together, once each line's name and scores have been
+read. (rules/own/files.stet)
+
+- **Each name has one file,** with every score from its lines and no others. It keeps its first
+  spelling, and no score is ever replaced or lost.
+- **A line is refused for a second score** just when an earlier line with that name has a different
+  one from the same reviewer.
+- **Spreading the same scores over other lines, in any order,** gives the same files, so long as each
+  name is first spelled the same way. That another spelling changes no figure is only tested.
+
+These are proved of any committee's own sheet, once its files are made, in site/src/rules/own.
 
 - **It gets corrections exactly when a chain,** of any length, joins everyone who has scores. Then
   just those reviewers get one, and every applicant who has a score is ranked once. (report.stet)
@@ -105,8 +115,8 @@ These are proved of any committee's own sheet, once it has been read, in site/sr
 - **Places and marks follow from the scores,** by the rules above. Nobody gets a worse place or mark
   than someone whose score is no higher, no interview goes unused, and no more people are marked
   "Interview" than there are interviews. (places.stet)
-- **Reordering the lines of applicants** changes nobody's correction, score, place or mark.
-  Reordering the columns is only tested. (report.stet)
+- **Reordering the files** changes nobody's correction, score, place or mark, and nor does who's on
+  more than one line. Reordering the columns is only tested. (report.stet)
 
 The compiler also checks that the results are worked out from just the sheet and the interviews, and
 that the page makes no request, loads no address from its markup, and uses neither storage nor the
@@ -135,11 +145,15 @@ estimate.
 - For a committee's own sheet: reading it and naming its mistakes; that its corrections and scores
   are the least-squares fit, rightly rounded, and that a chain always lets that fit finish; that the
   order of its columns changes nothing; that fewer readings wouldn't join it; and the alphabet.
+- For stacked copies: that every line is entered but the repeats of the first, the limit of 300, who's
+  listed as on more than one line, and that sheets with no repeats get their old answers.
 - That the section gives those rules just the box and "Interviews", copies what the desk's cards
   show, changes no other figure and works by keyboard. (own_search.tests)
 
 No test times the largest sheet. Measured by hand in Chromium, 300 applicants with 12 scores each
-take about 0.4 s to paste and 0.1 s for each edit.
+take about 0.4 s to paste and 0.1 s for each edit. Twelve copies take 0.6 s to paste, or 0.85 s with
+long names and every cell filled. An edit then takes up to 0.6 s, of which a bare box with
+that many lines takes 0.4 s.
 
 Other indexes and sums, such as those in the views and the trials, are checked at run time.
 
@@ -171,6 +185,8 @@ In "Your own search":
   directly.
 - A line repeats the first if its cells are the same, capitals too, apart from the spaces around
   them and blank cells at the end.
+- Accents count in a name, so Émile and Emile are two people. Capitals follow Unicode's default
+  rules, by which the Turkish İpek and ipek are two as well.
 - An applicant is "On more than one line" if two of their lines have a score, even the same one.
 - A line with no name that follows 300 applicants is refused as one too many, if no name or first
   line has been repeated. Otherwise it's refused for its missing name.
