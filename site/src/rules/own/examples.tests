@@ -42,7 +42,11 @@ pub fn stacked(sheet: OwnSheet) -> Text {
   copies = List.filled_by(sheet.reviewers.size, own => {
     applicants = sheet.applicants.map(file => Applicant {
       name: file.name,
-      scores: List.filled_by(file.scores.size, at => if at == own { file.scores[at] } else { none }),
+      scores: List.filled_by(file.scores.size, at => if at == own {
+        file.scores[at]
+      } else {
+        none
+      }),
     })
 
     typed(OwnSheet { reviewers: sheet.reviewers, applicants }, ",")
