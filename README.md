@@ -47,15 +47,15 @@ These must always hold:
 
 ## The rules, and what's proved
 
-These are proved for any merits, harshness and piles, of the functions in site/src/rules.
+These are proved of the essay's invented search, for any merits, harshness and piles. Their claims
+are in site/src/rules.
 
 - **Nobody reviews the same file twice.** No pile holds a file twice, and handing someone a file
   that they already have is refused and changes nothing. Any other share or move of a file from its
   pile succeeds, and touches no other file. A file can be taken off a pile just when someone else
   reads it, so it always has a reader. (assignment.stet)
-- **Reassigning never changes merit.** None of a search's methods changes a merit, and other files
-  can't write one. Nor does reassigning change the score that any reviewer would give any file.
-  (search.stet)
+- **Reassigning never changes merit.** Once a search is made, nothing can change a merit in it. Nor
+  does reassigning change the score that any reviewer would give any file. (search.stet)
 - **Corrections use only the visible scores.** The score sheet has a score for each reading and no
   others. Two searches with the same sheet get the same corrections and ranking, whatever their
   merits and harshness. (search.stet, outcome.stet)
@@ -74,11 +74,11 @@ These are proved for any merits, harshness and piles, of the functions in site/s
 - **What a ranking is.** A file's score is the average of its corrected scores, to the nearest
   tenth. Every file is ranked once, in order of those scores, and ties go by the alphabet.
   (ranking.stet, tenths.stet)
-- **Estimating and ranking always finish, and never crash.** A chain always gives the fit a weight
-  to divide by, and no sum overflows. (overlaps.stet, outcome.stet)
+- **Estimating and ranking always finish, and never crash.** (overlaps.stet, outcome.stet)
 - **Rounding never makes a plan look perfect.** A chance is 100% or 0% just when every committee
-  agreed, and an average is 6.0 just when all of them invited the best six. Each is off by less than
-  1%, or 0.1. Counting the interviews is only tested. (trials.stet)
+  agreed, and an average is 6.0 just when all of them invited the best six. Rounding moves a chance
+  by less than 1%, and an average by less than 0.1. Counting the interviews is only tested.
+  (trials.stet)
 
 These are proved of the desk itself, in site/src/desk/desk.stet, the only file that can change it.
 
@@ -86,49 +86,54 @@ These are proved of the desk itself, in site/src/desk/desk.stet, the only file t
 - A share, a move, a withdrawal, Undo, Reset and "Put this plan on the desk" leave merit, harshness
   and taste alone. The first three follow the rules above, Reset gives the first piles, and a plan
   gives its own.
-- Right after any of those but Undo changes the piles, Undo brings back the piles from just before.
-  A refused step leaves Undo as it was.
+- After a step changes the piles, one Undo brings back the piles from just before. A refused step
+  leaves Undo as it was. Undoing several steps in a row is only tested.
 - A slider sets its own number, and leaves the other settings, the piles and Undo alone. Nothing
   else on the page may call the sliders' two functions. (app.stet)
 - A drop does at most one thing, which is to share or move the held file, as the reader chose. It
   offers the file to the pile that was last aimed at, and does nothing if there's none. (piles.stet)
 
-These are proved of putting a committee's lines together, once each line's name and scores have been
-read. (rules/own/files.stet)
+The rest are about "Your own search", and their claims are in site/src/rules/own. **Its figures are
+only tested:** no claim says that a correction, a corrected score or a raw average is the right
+number. Also only tested are reading the box, telling whether two names are the same, and passing
+every applicant on to be ranked.
+
+These are proved of putting lines together. (files.stet)
 
 - **Each name has one file,** with every score from its lines and no others. It keeps its first
   spelling, and no score is ever replaced or lost.
 - **A line is refused for a second score** just when an earlier line with that name has a different
   one from the same reviewer.
 - **Spreading the same scores over other lines, in any order,** gives the same files, so long as each
-  name is first spelled the same way. That another spelling changes no figure is only tested.
+  name is first spelled the same way. That other capitals change no figure is only tested.
 
-These are proved of any committee's own sheet, once its files are made, in site/src/rules/own.
+These are proved of the results, whatever the files hold.
 
-- **It gets corrections exactly when a chain,** of any length, joins everyone who has scores. Then
+- **There are corrections exactly when a chain,** of any length, joins everyone who has scores. Then
   just those reviewers get one, and every applicant who has a score is ranked once. (report.stet)
 - **With no chain,** two reviewers are in one group just when a chain joins them. One reading is
   proposed for each group after the first, of a file that its reviewer hasn't read, and making them
   all gives a chain, whatever the scores. (groups.stet)
-- **A file is a thin link** just when those who have scores wouldn't all be joined without it.
-  (groups.stet)
-- **Places and marks follow from the scores,** by the rules above. Nobody gets a worse place or mark
-  than someone whose score is no higher, no interview goes unused, and no more people are marked
-  "Interview" than there are interviews. (places.stet)
-- **Reordering the files** changes nobody's correction, score, place or mark, and nor does who's on
-  more than one line. Reordering the columns is only tested. (report.stet)
+- **The thin-chain warning names a file** just when the reviewers who have scores wouldn't all be
+  joined without it. (groups.stet)
+- **Places follow the corrected scores.** A higher score gets a better place, and equal scores share
+  one, as in 1, 1, 3. (places.stet)
+- **Marks follow the places.** Everyone whose place is within the interviews is marked "Interview",
+  unless their tie has more people than there are interviews left. Then they're all "Tied at the
+  line". So no more people are marked "Interview" than there are interviews. (places.stet)
+- **Reordering the applicants** changes nobody's correction, score, place or mark. Nor does being
+  listed as "On more than one line". Reordering the columns is only tested. (report.stet)
 
 The compiler also checks that the results are worked out from just the sheet and the interviews, and
 that the page makes no request, loads no address from its markup, and uses neither storage nor the
 clipboard (package.stet). That doesn't cover style sheets, or the direct access to the browser that
 dragging needs.
 
-**Where the proofs stop.** Apart from the invented figures' estimating and ranking, they cover only
-the calls that return. They trust Stet's libraries, and those about the desk trust its experimental
-model of a page. No claim says what's drawn, or that a button calls the function that it should. Any
-file can make a new search with other merits, so only tests show that the other figures keep the
-essay's. Views can read the hidden truth, so only tests show that they don't pass it off as an
-estimate.
+**Where the proofs stop.** Only the invented search's estimating and ranking are proved never to
+crash or hang. The other rules hold whenever an answer is given. The proofs trust Stet's libraries,
+and those about the desk trust its experimental model of a page. No claim says what's drawn, or that
+a button calls the function that it should. So only tests show that the figures other than the desk
+use the essay's merits, and that none passes off the hidden truth as an estimate.
 
 ## What's only tested
 
@@ -173,8 +178,8 @@ Other indexes and sums, such as those in the views and the trials, are checked a
 
 In "Your own search":
 
-- A file is named as a thin link even if it's all that one of its readers read, since that reader's
-  correction rests on it alone.
+- The thin-chain warning names a file even if it's all that one of its readers read, since that
+  reader's correction rests on it alone.
 - The first line is the first that isn't blank. Blank cells at its end are ignored, as a spreadsheet
   often adds them, but a blank between two reviewers is a missing name.
 - A score is digits with at most one point, so `.5` and `3.` are scores, and `+3`, `1e1`, `3,5` and
