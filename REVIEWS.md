@@ -51,3 +51,65 @@ Each follows the tickets or README.md, but could hurt a real committee. A `/` se
    right, since nobody reviews a file twice and the order of lines mustn't matter.
 6. **"Copy the desk's scores" can't be taken back.** The page says that it replaces the box, as the
    ticket asks. But Ctrl+Z doesn't bring a typed sheet back either, and there's no other copy.
+
+## 2027-01-08, at d29e1fb
+
+A second review, of what the first left out. **One bug, in how the page looks.** No figure was
+miscalculated. Three more cases are for the owner, and the first matters more than the bug.
+
+### The bug
+
+**In high contrast, the sliders are invisible.**
+
+- **Input.** Open the page with forced colors, which a Windows contrast theme turns on. In Chromium,
+  start with `--force-high-contrast`, or emulate `forced-colors: active` in the developer tools.
+  Go to "One hard marker".
+- **Right answer.** There's a slider to see for each reviewer. SPEC.md has the reader make a reviewer
+  harsher, and the essay says "Slide Stone to the left".
+- **What it did.** It shows "Stone fair" over an empty space, with no track and no thumb. The desk's
+  sliders and the plans' are missing too, and a light theme is no better than a dark one. The arrow
+  keys still work, if a reader tabs to the place. The bars under "Chance of an interview" also
+  vanish, though their numbers stay. Windows itself wasn't tried.
+
+### What was tried
+
+All of it was on the built page, in Chromium.
+
+- **Which plans are fair?** A separate model ran the page's 300 committees, with both deals, every
+  taste and a desk that kept changing. All 462 results agreed, and so did each candidate's chance.
+  Sixty bursts of changes, made while the table was being worked out, left nothing stale. Fresh
+  committees gave averages up to 0.26 away, so the tenths shown are partly the luck of these 300.
+- **The first four figures.** All 310 settings of leveling, 381 of harshness and all 90 guesses
+  agreed with a model, and no mark left its axis. Ines's file went to each reviewer and back.
+- **Interrupted drags.** A second finger, a canceled touch, a right click, losing focus, resizing,
+  letting go outside the window, and moving the held file by its menu. None made a wrong change.
+- **The box.** Real pastes with CR and CRLF, control characters, Hebrew names, a name of 50,000
+  letters, and thousands of blank columns. Also editing a score, undo and redo, and Japanese input.
+  With 20,000 blank lines the answer was right, but the paste took 3.5 s.
+- **Addresses.** Served from a folder, with a query or a fragment, "Back at the desk", Back and
+  Forward all keep the sheet. So did leaving the page and coming back. Opened straight from disk,
+  with no web server, the essay doesn't load.
+- **Looks.** Dark mode, a phone held either way, and high contrast.
+
+### For the owner to decide
+
+Each follows the tickets, and comes from pasting an ordinary spreadsheet. All have 1 interview.
+
+7. **A column of averages counts as a reviewer, and fakes a chain.** SPEC.md's committee averages its
+   scores, so its spreadsheet may well have one. `Name,Ash,Birch / Ann,80 / Ben,70 / Cy,,60 / Di,,40`
+   rightly gets "No chain". Add the column, as `Name,Ash,Birch,Average / Ann,80,,80 / Ben,70,,70 /
+   Cy,,60,60 / Di,,40,40`, and every file is "shared", every correction is +0.00 and Ann gets the
+   interview, with no warning. That tells a chair that the reviewers are equally harsh, when the
+   scores can't say. A real chain is spoiled too: `Name,Ash,Birch / Ann,80,60 / Ben,85 / Cy,,70`
+   invites Cy, but with its averages it invites Ben, and the thin-chain warning goes. The only sign
+   is "Average" among the reviewers. A column of ID numbers also makes a chain, and so do zeros for
+   unread files. Should the words under the box say to leave these out, or should a column that
+   equals each line's average be warned of?
+8. **A line of averages counts as a shared file.** Add `Average,75,50` to the first sheet in case 7.
+   "No chain" gives way to corrections of −12.50 and +12.50, and Cy gets the interview. That's
+   leveling, which the essay warns against. Here the thin-chain warning does name "Average".
+9. **A line break inside a name's cell can merge two people.** A spreadsheet copies such a cell in
+   quotes, and the ticket says that there's no quoting. `Name→Ash→Birch / "Ann / Lee"→3 / "Jo /
+   Lee"→→5 / Ben→4→4` makes one applicant, `Lee"`, of Ann's 3 and Jo's 5, who ties with Ben at the
+   line. `"Ann` and `"Jo` are "Not read yet", and `Lee"` is "On more than one line". Should a name
+   with an unmatched quote be refused?
