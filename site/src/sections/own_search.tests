@@ -238,6 +238,37 @@ test "a mistake takes the place of all results, and leaves the text" {
   }
 }
 
+test "a spreadsheet's column of averages is refused, and makes no chain" {
+  name = each("Average", "MEAN SCORE")
+  tab = open_with("Name,Ash,Birch,{name}\nAnn,80,,80\nBen,70,,70\nCy,,60,60\nDi,,40,40", 1)
+  expect shown(tab, ".findings") == [
+    "Line 1: “{name}” looks like a column of averages or totals. Leave it out, or use a fuller name if this is a reviewer.",
+  ]
+}
+
+test "a spreadsheet's line of averages is refused, and makes no chain" {
+  apart = "Name,Ash,Birch\nAnn,80\nBen,70\nCy,,60\nDi,,40"
+  tab = open_with(apart, 1)
+  expect shown(tab, "h3") == ["No chain", "The reviewers"]
+  enter(tab, "{apart}\nAverage,75,50")
+  expect shown(tab, ".findings") == [
+    "Line 6: “Average” looks like a line of averages or totals. Leave it out, or use a fuller name if this is an applicant.",
+  ]
+}
+
+test "a heading may be Total, and a name may begin with Mean" {
+  tab = open_with("Total,Ash,Meany\nMean Sophea,4,5\nBen,3", 1)
+  expect shown(tab, ".ranking tbody tr")
+    == ["1 Mean Sophea Interview 4.50 1 4.50", "2 Ben 3.50 2 3.00"]
+}
+
+test "the words say to leave out averages, and to leave an unread file's cell blank" {
+  expect open_tab("/").has_text(
+    css("#own-form"),
+    each("Leave out averages, totals and ID columns", "blank, not 0, for an unread file"),
+  )
+}
+
 test "the largest sheet is listed in full, and one more applicant is refused" {
   set_time_limit(120s)
   tab = open_with(round_robin(300), 6)
