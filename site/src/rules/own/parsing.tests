@@ -1,4 +1,5 @@
-import ./examples { Entry, round_robin, sheet_of, stacked, typed }
+import random { Rng }
+import ./examples { Column, Entry, Row, round_robin, sheet_of, stacked, typed }
 
 test parse_score {
   "0"                       => 0
@@ -145,4 +146,50 @@ test "after 300 applicants, a line with no name is one too many only if nothing 
 test "a sheet reads back as it was typed" (entries: List<Entry>) {
   sheet = sheet_of(entries)
   for separator in [",", "\t", " , "] { expect parse_sheet(typed(sheet, separator)) == sheet }
+}
+
+fn in_any_capitals(name: Str, edit rng: Rng) -> Text {
+  var text = ""
+  for letter in name.chars {
+    text.push_char(if rng.below(2) == 0 { unicode.upper_char(letter) } else { letter })
+  }
+
+  text
+}
+
+fn summary_label(edit rng: Rng) -> Text {
+  word = ["average", "avg", "mean", "median", "total"][rng.below(5)]
+  in_any_capitals(word + ["", " score"][rng.below(2)], edit rng)
+}
+
+test "a summary is never read as a reviewer or an applicant, wherever it is" (
+  entries: List<Entry>,
+  column: Column,
+  row: Row,
+  seed: u32,
+) {
+  var rng = random.new(seed)
+  var with_column = sheet_of(entries), with_line = sheet_of(entries)
+  with_column.reviewers[column] = summary_label(edit rng)
+  with_line.applicants[row].name = summary_label(edit rng)
+  for separator in [",", "\t"] {
+    expect mistake_in(typed(with_column, separator))?.0 == 1
+    expect mistake_in(typed(with_line, separator))?.0 == row + 2
+  }
+}
+
+test "a summary's label may be the heading of every copy, or part of a longer name" (
+  entries: List<Entry>,
+  column: Column,
+  row: Row,
+  seed: u32,
+) {
+  var rng = random.new(seed)
+  label = summary_label(edit rng)
+  name = ["{label}s", "{label} Lee", "Jo {label}", "{label} score 2", "{label}score"][rng.below(5)]
+  var sheet = sheet_of(entries)
+  sheet.reviewers[column] = name
+  sheet.applicants[row].name = name
+  found = parse_sheet(stacked(sheet).replace("Name,", "{label},")) else panic("blank")
+  expect found.reviewers == sheet.reviewers and found.applicants == sheet.applicants
 }
