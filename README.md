@@ -29,10 +29,15 @@ Lines with the same name, whatever the capitals, are one applicant, who is shown
 counts once toward the 300. Two people may share a name, so "On more than one line" lists everyone
 whose scores were put together. Twelve full copies should be answered within a second.
 
-**A question for the owner:** what if a reviewer gives one applicant two different scores? Entering
-the lines from the top would let the last one win, but then their order could decide an interview,
-which the second rule below forbids. So the later line is refused, and the message gives both scores.
-The same score again is accepted, and counts once.
+If a reviewer gives one applicant two different scores, the later line is refused, and the message
+gives both. The same score again counts once.
+
+Pasted text can't always show what was meant, so each of these rules has a limit.
+
+- **Averages and totals are refused,** since they'd fake a chain. That's any reviewer or applicant
+  named Average, Avg, Mean, Median or Total, alone or followed by "score", whatever the capitals. The
+  heading may be anything. *The limit:* under any other name, such as "Overall" or "Avg.", they count
+  as scores. So do a column of IDs and a 0 for an unread file, which the words under the box warn of.
 
 These must always hold:
 
@@ -41,7 +46,7 @@ These must always hold:
   place or mark.
 - Nor does spreading an applicant's scores over several lines.
 - A sheet that names each applicant once, and has its first line once, gets the same answer as it
-  did before copies could be stacked.
+  did before copies could be stacked, unless the rules with limits, above, refuse it or join its names.
 - It gets corrections exactly when a chain joins everyone who has scores, and making the proposed
   readings always gives that chain.
 

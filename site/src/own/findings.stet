@@ -18,9 +18,11 @@ fn explain(problem: Problem) -> Text {
   match problem {
     :unnamed_reviewer => "A reviewer’s name is missing."
     :reviewer_twice(name) => "The reviewer “{name}” is named twice."
+    :summary_column(name) => "“{name}” looks like a column of averages or totals. Leave it out, or use a fuller name if this is a reviewer."
     :too_few_reviewers => "There must be at least {min_reviewers} reviewers after the heading."
     :too_many_reviewers => "There can be at most {max_reviewers} reviewers."
     :unnamed_applicant => "The applicant’s name is missing."
+    :summary_line(name) => "“{name}” looks like a line of averages or totals. Leave it out, or use a fuller name if this is an applicant."
     :too_many_applicants => "There can be at most {max_applicants} applicants."
     :bad_score(cell, applicant, reviewer) => "“{cell}”, from {reviewer} for {applicant}, is a bad score. Scores run from 0 to 100, with at most two decimals."
     :stray_score(cell, applicant) => "“{cell}”, for {applicant}, is a score under no reviewer."

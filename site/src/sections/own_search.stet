@@ -58,7 +58,8 @@ view Figure() {
       "to {max_applicants} applicants a line each, with a score from 0 to 100 under each reviewer "
       "who read the file. Put commas or tabs between the cells. Reviewers’ copies may be stacked, "
       "one under another. Lines with the same name are one applicant, so namesakes need different "
-      "names."
+      "names. Leave out averages, totals and ID columns, and leave a cell blank, not 0, for an "
+      "unread file."
     </p>
     <div class="controls">
       <Slider

@@ -6,9 +6,11 @@ import ./scores { Applicant, OwnSheet, Score, max_applicants, max_reviewers, min
 pub type Problem =
   | unnamed_reviewer
   | reviewer_twice(name: Text)
+  | summary_column(name: Text)
   | too_few_reviewers
   | too_many_reviewers
   | unnamed_applicant
+  | summary_line(name: Text)
   | too_many_applicants
   | bad_score(cell: Text, applicant: Text, reviewer: Text)
   | stray_score(cell: Text, applicant: Text)
@@ -32,6 +34,7 @@ pub fn parse_sheet(text: Str) -> OwnSheet? fails Mistake {
     lines_read += 1
     if cells == first_line { continue }
     line = at + 1
+    if is_summary(cells[0]) { fail Mistake { line, problem: :summary_line(cells[0]) } }
 
     // A line with no name counts as a new applicant only while every line has been one.
     is_new = if cells[0].is_empty() {
@@ -62,7 +65,20 @@ fn cells_of(line: Str, separator: Str) -> List<Text> {
   cells
 }
 
+// A spreadsheet's averages or totals would join reviewers who share no file.
+fn is_summary(name: Str) -> Bool {
+  key = unicode.name_key(name)
+  (key.strip_suffix(" score") else key) is "average" | "avg" | "mean" | "median" | "total"
+}
+
 fn parse_reviewers(cells: [Text]) -> List<Text> fails Problem {
+  require not cells.is_empty()
+
+  // This comes first, since it may be why there are too many names, or a blank among them.
+  for name in cells[1..] {
+    if is_summary(name) { fail Problem.summary_column(name) }
+  }
+
   if cells.size - 1 < min_reviewers { fail Problem.too_few_reviewers }
   if cells.size - 1 > max_reviewers { fail Problem.too_many_reviewers }
   var seen = Set<Text>()

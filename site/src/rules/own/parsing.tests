@@ -143,6 +143,14 @@ test "after 300 applicants, a line with no name is one too many only if nothing 
   expect mistake_in("{full}\n{each("a1", full.lines()[0])}\n,3") == (303, :unnamed_applicant)
 }
 
+test "a summary is named as one, even where it makes another mistake" {
+  expect mistake_in(each("Name,Ash,Birch,,Avg", "Name,a,b,c,d,e,f,g,h,i,j,k,l,Avg"))
+    == (1, :summary_column("Avg"))
+  expect mistake_in("Name,Ash,Birch\n{each("Total,150", "Total,3.333", "Total")}")
+    == (2, :summary_line("Total"))
+  expect mistake_in("{round_robin(300)}\nTotal,1") == (302, :summary_line("Total"))
+}
+
 test "a sheet reads back as it was typed" (entries: List<Entry>) {
   sheet = sheet_of(entries)
   for separator in [",", "\t", " , "] { expect parse_sheet(typed(sheet, separator)) == sheet }
