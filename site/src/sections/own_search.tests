@@ -269,6 +269,31 @@ test "the words say to leave out averages, and to leave an unread file's cell bl
   )
 }
 
+test "a copy with the other separator is refused, and with the same one it's counted" {
+  set_time_limit(120s)
+  (top, lower) = ("Name,Ash,Birch\nAnn,3,3\nBen,4\nCy,5", "Name,Ash,Birch\nBen,,5\nCy,,1")
+  tab = open_with("{top}\n{lower.replace(",", "\t")}", 1)
+  expect shown(tab, ".findings") == [
+    "Line 5: This line’s separator isn’t the first line’s. It has tabs, so change them to commas.",
+  ]
+  enter(tab, "{top.replace(",", "\t")}\n{lower}")
+  expect shown(tab, ".findings") == [
+    "Line 6: This line’s separator isn’t the first line’s. It has commas, so change them to tabs, or put a tab after it if it’s all one name.",
+  ]
+  for separator in [",", "\t"] {
+    enter(tab, "{top}\n{lower}".replace(",", separator))
+    expect shown(tab, ".reviewers td:last-child") == ["−0.50", "+0.50"]
+    expect shown(tab, ".ranking tbody tr")
+      == ["1 Ben Interview 4.50 1 4.50", "2 Ann 3.00 2 3.00", "2 Cy 3.00 2 3.00"]
+  }
+}
+
+test "under tabs, a name may have a comma and a digit, or a comma and no scores" {
+  tab = open_with("Name\tAsh\tBirch\nRoy, Al 2\t3\t4\nLee, Jo", 1)
+  expect shown(tab, ".ranking tbody tr") == ["1 Roy, Al 2 Interview 3.50 1 3.50"]
+  expect shown(tab, ".unread") == ["“Lee, Jo”"]
+}
+
 test "the largest sheet is listed in full, and one more applicant is refused" {
   set_time_limit(120s)
   tab = open_with(round_robin(300), 6)
