@@ -201,3 +201,30 @@ test "a summary's label may be the heading of every copy, or part of a longer na
   found = parse_sheet(stacked(sheet).replace("Name,", "{label},")) else panic("blank")
   expect found.reviewers == sheet.reviewers and found.applicants == sheet.applicants
 }
+
+test "a stacked copy's scores are counted or refused, whichever separator each copy has" (
+  entries: List<Entry>,
+  with_tabs: List<Column>,
+) {
+  // With digits in the reviewers' names, a copy's first line would give it away.
+  sheet = OwnSheet {
+    ..sheet_of(entries),
+    reviewers: ["Ash", "Birch", "Cedar", "Elm", "Fir", "Oak"],
+  }
+
+  lines = stacked(sheet).lines()
+  has_tabs = List.filled_by(lines.size, at => {
+    with_tabs.any(column => column == at / (sheet.applicants.size + 1))
+  })
+
+  text = List
+    .filled_by(lines.size, at => lines[at].replace(",", if has_tabs[at] { "\t" } else { "," }))
+    .join("\n")
+  found = parse_sheet(text) catch mistake {
+    expect has_tabs[mistake.line - 1] != has_tabs[0]
+    return
+  }
+
+  expect found?.applicants.filter(file => file.reader_count() > 0)
+    == sheet.applicants.filter(file => file.reader_count() > 0)
+}
