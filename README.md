@@ -38,6 +38,11 @@ Pasted text can't always show what was meant, so each of these rules has a limit
   named Average, Avg, Mean, Median or Total, alone or followed by "score", whatever the capitals. The
   heading may be anything. *The limit:* under any other name, such as "Overall" or "Avg.", they count
   as scores. So do a column of IDs and a 0 for an unread file, which the words under the box warn of.
+- **The first line picks the separator, and a line with the other is refused.** Under commas, that's
+  any line that has a tab and isn't blank. Under tabs, it's one with no tab, and a digit from 0 to 9
+  somewhere after a comma. *The limit:* under tabs, an unread "Roy, Al 2" is refused until a tab
+  follows it, and any other line's commas are part of a name. So `Name,Ash,Birch` is "Not read yet",
+  and so is `Ben,,5` with a tab after it. Other separators, such as semicolons, aren't noticed.
 
 These must always hold:
 
@@ -47,8 +52,9 @@ These must always hold:
 - Nor does spreading an applicant's scores over several lines.
 - A sheet that names each applicant once, and has its first line once, gets the same answer as it
   did before copies could be stacked, unless the rules with limits, above, refuse it or join its names.
-- It gets corrections exactly when a chain joins everyone who has scores, and making the proposed
-  readings always gives that chain.
+- A stacked copy's scores are either counted or refused, whether it has commas or tabs.
+- A sheet gets corrections exactly when a chain joins everyone who has scores, and making the
+  proposed readings always gives that chain.
 
 ## The rules, and what's proved
 

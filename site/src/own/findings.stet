@@ -21,6 +21,8 @@ fn explain(problem: Problem) -> Text {
     :summary_column(name) => "“{name}” looks like a column of averages or totals. Leave it out, or use a fuller name if this is a reviewer."
     :too_few_reviewers => "There must be at least {min_reviewers} reviewers after the heading."
     :too_many_reviewers => "There can be at most {max_reviewers} reviewers."
+    :tabs_under_commas => "This line’s separator isn’t the first line’s. It has tabs, so change them to commas."
+    :commas_under_tabs => "This line’s separator isn’t the first line’s. It has commas, so change them to tabs, or put a tab after it if it’s all one name."
     :unnamed_applicant => "The applicant’s name is missing."
     :summary_line(name) => "“{name}” looks like a line of averages or totals. Leave it out, or use a fuller name if this is an applicant."
     :too_many_applicants => "There can be at most {max_applicants} applicants."

@@ -9,6 +9,8 @@ pub type Problem =
   | summary_column(name: Text)
   | too_few_reviewers
   | too_many_reviewers
+  | tabs_under_commas
+  | commas_under_tabs
   | unnamed_applicant
   | summary_line(name: Text)
   | too_many_applicants
@@ -31,9 +33,10 @@ pub fn parse_sheet(text: Str) -> OwnSheet? fails Mistake {
   for at in top + 1..lines.size {
     cells = cells_of(lines[at], separator)
     if cells.is_empty() { continue }
+    line = at + 1
+    check_separator(lines[at], separator) catch problem { fail Mistake { line, problem } }
     lines_read += 1
     if cells == first_line { continue }
-    line = at + 1
     if is_summary(cells[0]) { fail Mistake { line, problem: :summary_line(cells[0]) } }
 
     // A line with no name counts as a new applicant only while every line has been one.
@@ -53,8 +56,18 @@ pub fn parse_sheet(text: Str) -> OwnSheet? fails Mistake {
   OwnSheet { reviewers, applicants: files.applicants(), spread: files.spread.keys() }
 }
 
-fn separator_in(first_line: Str) -> Str {
-  if first_line.has('\t') { "\t" } else { "," }
+fn separator_in(line: Str) -> Str {
+  if line.has('\t') { "\t" } else { "," }
+}
+
+// Split by the wrong separator, a line would be one long name, and its scores would be lost.
+fn check_separator(line: Str, separator: Str) fails Problem {
+  if separator_in(line) == separator { return }
+  if separator == "," { fail Problem.tabs_under_commas }
+
+  // Under tabs, a comma with no digit after it is part of a name, as in "Lee, Jo".
+  (_, some(after_comma)) = line.cut(',') else return
+  if after_comma.bytes.any(byte => byte.is_digit()) { fail Problem.commas_under_tabs }
 }
 
 // Blank cells at the end of a line are the same as missing ones, so a blank line has no cells.

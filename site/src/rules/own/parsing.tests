@@ -65,8 +65,23 @@ test "the first line alone chooses between tabs and commas" {
     ],
   }
 
-  expect parse_sheet(",Ash,Birch\nAnn\t3")?.applicants
-    == [Applicant { name: "Ann\t3", scores: [none, none] }]
+  expect mistake_in(",Ash,Birch\nAnn\t3") == (2, :tabs_under_commas)
+}
+
+test "under commas, a line with a tab is refused unless it's blank" {
+  top = "Name,Ash,Birch\n"
+  expect mistake_in(top + each("Ann\t", "\tAnn,3", "Ann,3\t", "Name,Ash,Birch\t"))
+    == (2, :tabs_under_commas)
+  expect parse_sheet(top + each("\t\t", " \t ", ",\t,"))?.applicants == []
+}
+
+test "under tabs, a line with none is refused just if it has a digit after a comma" {
+  top = "Name\tAsh\tBirch\n"
+  expect mistake_in(top + each("Ann,0", "Ann,,.5", "Ann,3,", "Roy, Al 2", ",R1,R2"))
+    == (2, :commas_under_tabs)
+  unread = each("Lee, Jo", "17", "17, Jo", "Ann,,", "Roy, Al 2\t")
+  expect parse_sheet(top + unread)?.applicants
+    == [Applicant { name: unread.trim(), scores: [none, none] }]
 }
 
 test "spaces, blank lines and blank cells at the end are ignored" {
