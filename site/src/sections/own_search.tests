@@ -294,6 +294,28 @@ test "under tabs, a name may have a comma and a digit, or a comma and no scores"
   expect shown(tab, ".unread") == ["“Lee, Jo”"]
 }
 
+test "one person takes one interview, whatever the spaces in their name" {
+  set_time_limit(120s)
+  again = each("Jo  Lee", "Jo\u{a0}Lee", "Jo Lee\u{200b}")
+  tab = open_with("Name,Ash,Birch\nAnn,4,4\nJo Lee,5\n{again},,5", 2)
+  expect shown(tab, ".ranking tbody tr")
+    == ["1 Jo Lee Interview 5.00 1 5.00", "2 Ann Interview 4.00 2 4.00"]
+  expect shown(tab, ".spread") == ["Jo Lee"] and shown(tab, ".thin") == []
+}
+
+test "a curly apostrophe and a straight one make one person" {
+  tab = open_with("Name,Ash,Birch\nO’Neil,3\no'neil,,4\nONeil,2", 1)
+  expect shown(tab, ".ranking tbody tr")
+    == ["1 O’Neil Interview 3.50 1 3.50", "2 ONeil 2.50 2 2.00"]
+  expect shown(tab, ".spread") == ["O’Neil"]
+  enter(tab, "Name,Ash,Birch\nO’Neil,3\no'neil,4\nONeil,2")
+  expect shown(tab, ".findings") == [
+    "Line 3: Ash gives O’Neil 4.00 here, but 3.00 on an earlier line. Keep one score, or use different names if these are two people.",
+  ]
+  enter(tab, "Name,O'Neil,O’Neil\nAnn,3,4")
+  expect shown(tab, ".findings") == ["Line 1: The reviewer “O’Neil” is named twice."]
+}
+
 test "the largest sheet is listed in full, and one more applicant is refused" {
   set_time_limit(120s)
   tab = open_with(round_robin(300), 6)
