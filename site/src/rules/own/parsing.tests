@@ -243,3 +243,67 @@ test "a stacked copy's scores are counted or refused, whichever separator each c
   expect found?.applicants.filter(file => file.reader_count() > 0)
     == sheet.applicants.filter(file => file.reader_count() > 0)
 }
+
+// These are all different people, though most are a small step from another.
+const people: List<Text> = [
+  "Jo Lee", "JoLee", "Jo-Lee", "Jo\u{200c}Lee", "O'Neil", "ONeil", "O Neil", "O‘Neil",
+  "Émile d'Or d'Ax", "Emile d'Or d'Ax", "İpek", "ipek",
+]
+
+const spaces =
+  " \u{a0}\u{1680}\u{2000}\u{2002}\u{2003}\u{2007}\u{2009}\u{200a}\u{202f}\u{205f}\u{3000}"
+
+// The same name, as another keyboard or program might have written it.
+fn respelled(name: Str, edit rng: Rng) -> Text {
+  kinds = spaces.chars.list()
+  var text = ""
+  for letter in " {name} ".chars {
+    for _ in 0..if letter == ' ' { rng.between(1, 3) } else { 1 } {
+      text.add(["\u{200b}", "\u{feff}", "", "", ""][rng.below(5)])
+      text.push_char(match letter {
+        ' ' => kinds[rng.below(kinds.size)]
+        '\'' if rng.below(2) == 0 => '’'
+        else => letter
+      })
+    }
+  }
+
+  unicode.trim(text)
+}
+
+test "two spellings are one applicant, or one reviewer, just when they're of one name" (seed: u32) {
+  var rng = random.new(seed)
+  person = people[rng.below(people.size)]
+  for other in people {
+    first = respelled(person, edit rng)
+    second = respelled(other, edit rng)
+    files = parse_sheet("Name,Ash,Birch\n{first},3\n{second},,4")?.applicants
+    if other == person {
+      expect files == [Applicant { name: first, scores: [300, 400] }]
+      expect mistake_in("Name,{first},{second}") == (1, :reviewer_twice(second))
+    } else {
+      expect files?.size == 2 and mistake_in("Name,{first},{second}") is none
+    }
+  }
+}
+
+test "a copy's first line is a repeat just when it spells the same reviewers" (seed: u32) {
+  var rng = random.new(seed)
+  person = people[rng.below(people.size)]
+  top = "Name,Ash,{respelled(person, edit rng)}\nAnn,3,4"
+  for other in people {
+    text = "{top}\nName,{respelled("Ash", edit rng)},{respelled(other, edit rng)}"
+    if other == person {
+      expect parse_sheet(text) == parse_sheet(top)
+    } else {
+      expect mistake_in(text)?.0 == 3
+    }
+  }
+}
+
+test "a summary is refused however it's spaced" (seed: u32) {
+  var rng = random.new(seed)
+  label = respelled(summary_label(edit rng), edit rng)
+  expect mistake_in("Name,Ash,{label}") == (1, :summary_column(label))
+  expect mistake_in("Name,Ash,Birch\n{label},3,4") == (2, :summary_line(label))
+}
