@@ -43,6 +43,10 @@ Pasted text can't always show what was meant, so each of these rules has a limit
   somewhere after a comma. *The limit:* under tabs, an unread "Roy, Al 2" is refused until a tab
   follows it, and any other line's commas are part of a name. So `Name,Ash,Birch` is "Not read yet",
   and so is `Ben,,5` with a tab after it. Other separators, such as semicolons, aren't noticed.
+- **Names that look the same are one person's,** whether an applicant's or a reviewer's. Zero-width
+  spaces (U+200B and U+FEFF) are ignored, a run of spaces of any kind is one space, and ’ is '. *The
+  limit:* every other difference but capitals counts, even one that can't be seen. So "Jo Lee" and
+  "JoLee" are two people, as are O'Neil and O‘Neil, and names that differ by a soft hyphen or a joiner.
 
 These must always hold:
 
@@ -53,6 +57,7 @@ These must always hold:
 - A sheet that names each applicant once, and has its first line once, gets the same answer as it
   did before copies could be stacked, unless the rules with limits, above, refuse it or join its names.
 - A stacked copy's scores are either counted or refused, whether it has commas or tabs.
+- Names that differ only in those spaces and apostrophes are never ranked as two people.
 - A sheet gets corrections exactly when a chain joins everyone who has scores, and making the
   proposed readings always gives that chain.
 
@@ -200,7 +205,7 @@ In "Your own search":
 - The proposed readings are all of one file, so that every group is compared with the others
   directly.
 - A line repeats the first if its cells are the same, capitals too, apart from the spaces around
-  them and blank cells at the end.
+  them and blank cells at the end. Its reviewers' spaces and apostrophes may differ as any name's may.
 - Accents count in a name, so Émile and Emile are two people. Capitals follow Unicode's default
   rules, by which the Turkish İpek and ipek are two as well.
 - An applicant is "On more than one line" if two of their lines have a score, even the same one.

@@ -1,5 +1,5 @@
 // Puts a sheet's lines together, into one file for each applicant.
-import unicode { name_key }
+import ./names { name_key }
 import ./scores { Applicant, Score }
 
 // A reviewer has given one applicant two scores. If either won, the order of the lines would

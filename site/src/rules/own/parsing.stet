@@ -1,6 +1,7 @@
 // Reads the text that a committee types or pastes.
 import unicode
 import ./files { Files }
+import ./names { name_key, plain_spelling }
 import ./scores { Applicant, OwnSheet, Score, max_applicants, max_reviewers, min_reviewers }
 
 pub type Problem =
@@ -36,7 +37,7 @@ pub fn parse_sheet(text: Str) -> OwnSheet? fails Mistake {
     line = at + 1
     check_separator(lines[at], separator) catch problem { fail Mistake { line, problem } }
     lines_read += 1
-    if cells == first_line { continue }
+    if repeats(cells, first_line) { continue }
     if is_summary(cells[0]) { fail Mistake { line, problem: :summary_line(cells[0]) } }
 
     // A line with no name counts as a new applicant only while every line has been one.
@@ -78,9 +79,14 @@ fn cells_of(line: Str, separator: Str) -> List<Text> {
   cells
 }
 
+fn repeats(cells: [Text], first_line: [Text]) -> Bool {
+  cells.first() == first_line.first()
+    and cells.map(cell => plain_spelling(cell)) == first_line.map(cell => plain_spelling(cell))
+}
+
 // A spreadsheet's averages or totals would join reviewers who share no file.
 fn is_summary(name: Str) -> Bool {
-  key = unicode.name_key(name)
+  key = name_key(name)
   (key.strip_suffix(" score") else key) is "average" | "avg" | "mean" | "median" | "total"
 }
 
@@ -97,7 +103,7 @@ fn parse_reviewers(cells: [Text]) -> List<Text> fails Problem {
   var seen = Set<Text>()
   for name in cells[1..] {
     if name.is_empty() { fail Problem.unnamed_reviewer }
-    if not seen.add(unicode.name_key(name)) { fail Problem.reviewer_twice(name) }
+    if not seen.add(name_key(name)) { fail Problem.reviewer_twice(name) }
   }
 
   copy cells[1..]
@@ -106,8 +112,8 @@ fn parse_reviewers(cells: [Text]) -> List<Text> fails Problem {
 fn enter_line(edit files: Files, cells: [Text], reviewers: [Text]) fails Problem {
   require not cells.is_empty()
 
+  if cells[0].is_empty() { fail Problem.unnamed_applicant }
   name = files.named(cells[0])?.name else cells[0]
-  if name.is_empty() { fail Problem.unnamed_applicant }
   var scores = List<Score?>.filled(reviewers.size, none)
   for column, cell in cells[1..] {
     if cell.is_empty() { continue }

@@ -307,3 +307,11 @@ test "a summary is refused however it's spaced" (seed: u32) {
   expect mistake_in("Name,Ash,{label}") == (1, :summary_column(label))
   expect mistake_in("Name,Ash,Birch\n{label},3,4") == (2, :summary_line(label))
 }
+
+test "a missing name is still a mistake, after a name that's only a zero-width space" {
+  expect mistake_in("Name,Ash,Birch\n\u{200b},3\n,,4") == (3, :unnamed_applicant)
+}
+
+test "another spelling of a name doesn't count toward the 300" {
+  expect parse_sheet("{round_robin(300)}\nA\u{200b}1,,,5")?.spread == ["A1"]
+}
