@@ -316,6 +316,18 @@ test "a curly apostrophe and a straight one make one person" {
   expect shown(tab, ".findings") == ["Line 1: The reviewer “O’Neil” is named twice."]
 }
 
+test "a score can't be a reviewer's name, but an applicant may be a number" {
+  set_time_limit(120s)
+  advice = "looks like a score, so the first line may be missing. Begin with a heading and the reviewers’ names. A numbered reviewer can be written as R1."
+  tab = open_with("Ann,5,4\nBen,3,2\nCy,1,1", 1)
+  expect shown(tab, ".findings") == ["Line 1: “5” {advice}"]
+  enter(tab, "Name,1,2\nAnn,50,70\nBen,60\nApplicant,1,2\nCy,,75")
+  expect shown(tab, ".findings") == ["Line 1: “1” {advice}"]
+  enter(tab, "Name,R1,R2\n17,50,70\n18,60\n19,,75")
+  expect shown(tab, ".ranking tbody tr")
+    == ["1 18 Interview 70.00 2 60.00", "2 19 65.00 1 75.00", "3 17 60.00 2 60.00"]
+}
+
 test "the largest sheet is listed in full, and one more applicant is refused" {
   set_time_limit(120s)
   tab = open_with(round_robin(300), 6)
