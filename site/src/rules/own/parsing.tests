@@ -315,3 +315,17 @@ test "a missing name is still a mistake, after a name that's only a zero-width s
 test "another spelling of a name doesn't count toward the 300" {
   expect parse_sheet("{round_robin(300)}\nA\u{200b}1,,,5")?.spread == ["A1"]
 }
+
+test "an applicant's line is never taken for the first line" (scores: [Score?; 3]) {
+  line = Applicant { name: "Ann", scores: scores.map(score => score) }
+  sheet = OwnSheet { reviewers: ["Ash", "Birch", "Cedar"], applicants: [line] }
+  for separator in [",", "\t"] {
+    expect mistake_in(typed(sheet, separator).lines()[1])?.0 == 1
+  }
+}
+
+test "nor is a first line ever taken for an applicant's, under another heading" {
+  names: List<Text> = ["Ash", "R1", "0", "1", "07", "2.5", ".5", "3.", "100", "101", "1.125", "-1"]
+  reviewers = "{names[each(0..names.size)]},{names[each(0..names.size)]}"
+  expect mistake_in("Name,{reviewers}\nAnn,3,4\nApplicant,{reviewers}") is not none
+}
