@@ -19,6 +19,7 @@ fn explain(problem: Problem) -> Text {
     :unnamed_reviewer => "A reviewer’s name is missing."
     :reviewer_twice(name) => "The reviewer “{name}” is named twice."
     :summary_column(name) => "“{name}” looks like a column of averages or totals. Leave it out, or use a fuller name if this is a reviewer."
+    :score_as_reviewer(name) => "“{name}” looks like a score, so the first line may be missing. Begin with a heading and the reviewers’ names. A numbered reviewer can be written as R1."
     :too_few_reviewers => "There must be at least {min_reviewers} reviewers after the heading."
     :too_many_reviewers => "There can be at most {max_reviewers} reviewers."
     :tabs_under_commas => "This line’s separator isn’t the first line’s. It has tabs, so change them to commas."

@@ -8,6 +8,7 @@ pub type Problem =
   | unnamed_reviewer
   | reviewer_twice(name: Text)
   | summary_column(name: Text)
+  | score_as_reviewer(name: Text)
   | too_few_reviewers
   | too_many_reviewers
   | tabs_under_commas
@@ -93,8 +94,9 @@ fn is_summary(name: Str) -> Bool {
 fn parse_reviewers(cells: [Text]) -> List<Text> fails Problem {
   require not cells.is_empty()
 
-  // This comes first, since it may be why there are too many names, or a blank among them.
+  // These come first, since they may be why names are too few, too many, blank or repeated.
   for name in cells[1..] {
+    if parse_score(name) is not none { fail Problem.score_as_reviewer(name) }
     if is_summary(name) { fail Problem.summary_column(name) }
   }
 

@@ -100,7 +100,8 @@ test "the first line is ignored when it comes again, but counts in the line numb
 }
 
 test "so it is if its heading is blank, its reviewers are numbers or the sheet is full" {
-  expect parse_sheet(each("\tAsh\tBirch\n\tAsh\tBirch\t", "Name,1,2\nName,1,2"))?.applicants == []
+  twice = each("\tAsh\tBirch\n\tAsh\tBirch\t", "Name,101,102\nName,101,102")
+  expect parse_sheet(twice)?.applicants == []
   full = round_robin(300)
   expect parse_sheet("{full}\n{full.lines()[0]}") == parse_sheet(full)
 }
@@ -328,4 +329,9 @@ test "nor is a first line ever taken for an applicant's, under another heading" 
   names: List<Text> = ["Ash", "R1", "0", "1", "07", "2.5", ".5", "3.", "100", "101", "1.125", "-1"]
   reviewers = "{names[each(0..names.size)]},{names[each(0..names.size)]}"
   expect mistake_in("Name,{reviewers}\nAnn,3,4\nApplicant,{reviewers}") is not none
+}
+
+test "a missing first line is named as one, even where it makes another mistake" {
+  expect mistake_in(each("Ann,5", "Ann,,5,4", "Ann,5,5", "Ann,n/a,5", "Name,5,2\nName,5,2"))
+    == (1, :score_as_reviewer("5"))
 }
