@@ -74,12 +74,74 @@ async function checkFigures(tab) {
   expect("bars for a chance", (await look(tab, "#planning .deserving .bar")).filter(isDrawn).length, 6);
 }
 
+// Runs in the page. Forcing the colors takes away backgrounds, so this labels all that depends on
+// one: each shape, which has no words within it, and each thing that's gold. It returns the labels.
+function labelPainted(gold) {
+  const labels = new Set();
+  for (const element of document.querySelectorAll("main *")) {
+    const { backgroundColor, backgroundImage } = getComputedStyle(element);
+    const box = element.getBoundingClientRect();
+    if (box.width < 1 || box.height < 1 || !element.checkVisibility()) continue;
+    if (backgroundColor === "rgba(0, 0, 0, 0)" && backgroundImage === "none") continue;
+    const contents = new Range();
+    contents.selectNodeContents(element);
+    const hasWords = element.textContent !== "" && contents.getBoundingClientRect().width <= box.width;
+    if (!hasWords) labels.add(element.dataset.shape = `${element.localName} ${element.className}`);
+    if (backgroundColor === `rgb(${gold.join(", ")})`) element.dataset.gold = hasWords ? "words" : "shape";
+  }
+  return [...labels];
+}
+
+// Runs in the page, and leaves the elements' children showing.
+function setHidden(selector, isHidden) {
+  for (const element of document.querySelectorAll(selector)) {
+    element.style.visibility = isHidden ? "hidden" : "";
+    for (const child of element.children) child.style.visibility = isHidden ? "visible" : "";
+  }
+}
+
+// Whatever the usual colors show must still show, including any figure that's added later.
+async function checkNothingIsLost(tab) {
+  await tab.setColors(theme, false);
+  for (const control of [".result[aria-label^='A thin chain']", "#planning .end", "[role=switch]"]) {
+    await tab.run((selector) => document.querySelector(selector).click(), control);
+  }
+  await tab.until(() => document.querySelector(".file.shared") && !document.querySelector(".stale"));
+  const labels = await tab.run(labelPainted, gold);
+  expect("shapes were found", labels.length > 0, true);
+  await tab.setColors(theme, true);
+
+  // A shape shows if some pixel that it paints stands out from most of what's behind it.
+  for (const label of labels) {
+    const selector = `[data-shape="${label}"]`;
+    const shown = await look(tab, selector);
+    await tab.run(setHidden, selector, true);
+    const hidden = await look(tab, selector);
+    await tab.run(setHidden, selector, false);
+    const lost = shown.filter((columns, at) => {
+      const behind = hidden[at].flat();
+      const ground = behind.toSorted((a, b) => a[1] - b[1])[behind.length >> 1];
+      const own = columns.flat().filter((pixel, place) => contrast(pixel, behind[place]) > 1);
+      return !own.some((pixel) => contrast(pixel, ground) >= 3);
+    });
+    expect(`lost shapes like <${label}>`, lost.length, 0);
+  }
+
+  const faded = (await look(tab, "[data-gold]")).filter((columns) => !isGolden(columns));
+  expect("things that lost their gold", faded.length, 0);
+  const insides = (await tab.boxes("[data-gold=words]")).map(({ left, right, top, bottom }) => {
+    return { left: left + 5, right: right - 5, top: top + 3, bottom: bottom - 3 };
+  });
+  expect("words on gold can be read", (await tab.pixels(insides)).every(isLegibleOnGold), true);
+}
+
 await withTab(process.env.SITE, async (tab) => {
   for (theme of ["light", "dark"]) {
     await tab.setColors(theme, true);
     await tab.load();
     await tab.until(() => document.querySelector(".result") && !document.querySelector(".stale"));
     await checkFigures(tab);
+    await checkNothingIsLost(tab);
     await checkSliders(tab);
   }
 });
