@@ -16,6 +16,9 @@ It's written in Stet, whose pages are experimental, and has only been tried in C
     stet test --thorough --scripts
     stet release                      # writes a site that needs no server of its own to site/dist
 
+In high contrast (forced colors), the sliders, bars and rulers take the theme's colors, and the best
+six stay gold.
+
 ## Your own search
 
 Before the closing advice, a committee can type or paste its own sheet: a heading and 2 to 12
@@ -166,6 +169,9 @@ use the essay's merits, and that none passes off the hidden truth as an estimate
   rules above, the wording of chains, and the numbers that the essay quotes.
 - That it fits screens from 320 pixels wide, and that all that a tooltip says is also in print, for
   readers who have no mouse. (app.tests)
+- That with forced colors, light or dark, every shape shows, what's gold stays gold, and each thumb
+  follows a drag. A script reads Chromium's pixels. Windows itself hasn't been tried.
+  (test/high_contrast.mjs)
 - For a committee's own sheet: reading it and naming its mistakes; that its corrections and scores
   are the least-squares fit, rightly rounded, and that a chain always lets that fit finish; that the
   order of its columns changes nothing; that fewer readings wouldn't join it; and the alphabet.

@@ -124,6 +124,12 @@ figcaption { color: var(--soft-ink); font-size: 0.86rem; }
   .controls button { white-space: normal; }
 }
 
+/* Forced colors take away backgrounds, so whatever is drawn with one has to opt out, or have an
+   edge. Gold always has an edge, since it's faint on white. */
+@media (forced-colors: active) {
+  .tag.deserving { forced-color-adjust: none; border-color: CanvasText; }
+}
+
 @media (prefers-reduced-motion: reduce) {
   * { transition: none !important; animation: none !important; }
 }

@@ -45,7 +45,7 @@ async function checkSliders(tab) {
     const [before] = await tab.pixels([box]);
     const from = thumbIn(before);
     expect(`slider ${at} has a track, and a thumb`, [isDrawn(before), from !== null], [true, true]);
-    const to = box.width * (from < box.width / 2 ? 0.95 : 0.05);
+    const to = from < box.width / 2 ? box.width - 1 : 1;
     const y = box.top + box.height / 2;
     await tab.mouse("mousePressed", box.left + from + 4, y);
     await tab.mouse("mouseMoved", box.left + to, y);

@@ -14,3 +14,8 @@ small { display: block; color: var(--soft-ink); }
   .result { flex-direction: column; padding: 0.2rem 0.1rem; font-size: 0.8rem; }
   .seats { width: 2.25rem; height: 0.5rem; }
 }
+
+@media (forced-colors: active) {
+  .seats { forced-color-adjust: none; border-block: 1px solid CanvasText; background: Canvas; }
+  .filled { box-shadow: inset 0 0 0 1px CanvasText; }
+}

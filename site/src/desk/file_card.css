@@ -30,3 +30,8 @@ i { width: 0.6rem; height: 1.3rem; border-radius: 2px 2px 6px 6px; background: v
   .clips { right: 0.3rem; }
   i { height: 0.7rem; }
 }
+
+@media (forced-colors: active) {
+  .file.deserving { forced-color-adjust: none; border-color: CanvasText; outline-color: Highlight; }
+  i { forced-color-adjust: none; box-shadow: 0 0 0 1px CanvasText; }
+}

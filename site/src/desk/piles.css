@@ -39,3 +39,8 @@ li { margin: 0; animation: land 0.3s; }
   .pile { margin: 0 2px; padding: 0 2px 0.3rem; }
   .correction { font-size: 0.72rem; }
 }
+
+/* Every pile has a solid border here and no tint, so the one that would take the file is ringed. */
+@media (forced-colors: active) {
+  .pile.open.target { outline: 3px solid Highlight; }
+}

@@ -17,3 +17,8 @@ li { display: flex; flex: 1; flex-direction: column-reverse; gap: 0.3rem; min-wi
   .name { width: 2.6rem; text-align: right; }
   .track { flex: 1; flex-direction: row; gap: 0.3rem; height: auto; }
 }
+
+/* The edge is a shadow, since a border would give some height to a bar of 0%. */
+@media (forced-colors: active) {
+  .bar { forced-color-adjust: none; background: color-mix(in srgb, CanvasText 45%, Canvas); box-shadow: inset 0 0 0 1px CanvasText; }
+}

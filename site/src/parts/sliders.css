@@ -14,3 +14,7 @@ input::-moz-range-thumb { background: var(--reviewer, var(--ink)); }
 @media (width < 22.5rem) {
   b { display: block; }
 }
+
+@media (forced-colors: active) {
+  input { forced-color-adjust: none; --soft-ink: CanvasText; --reviewer: CanvasText; }
+}

@@ -34,3 +34,8 @@ path { fill: none; stroke: var(--verdict); stroke-width: 3; vector-effect: non-s
   .by-stone .mark:is(:nth-last-child(4), :nth-last-child(3)) .tag { translate: -80% -50%; }
   .by-stone .mark:is(:nth-last-child(2), :nth-last-child(1)) .tag { translate: -20% -50%; }
 }
+
+@media (forced-colors: active) {
+  .wood { forced-color-adjust: none; border: 1px solid CanvasText; }
+  .mark { background: CanvasText; }
+}
