@@ -39,7 +39,6 @@ pub fn parse_sheet(text: Str) -> OwnSheet? fails Mistake {
     check_separator(lines[at], separator) catch problem { fail Mistake { line, problem } }
     lines_read += 1
     if repeats(cells, first_line) { continue }
-    if is_summary(cells[0]) { fail Mistake { line, problem: :summary_line(cells[0]) } }
 
     // A line with no name counts as a new applicant only while every line has been one.
     is_new = if cells[0].is_empty() {
@@ -48,6 +47,7 @@ pub fn parse_sheet(text: Str) -> OwnSheet? fails Mistake {
       files.named(cells[0]) is none
     }
 
+    if is_new and is_summary(cells[0]) { fail Mistake { line, problem: :summary_line(cells[0]) } }
     if is_new and files.size() == max_applicants {
       fail Mistake { line, problem: :too_many_applicants }
     }
