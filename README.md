@@ -35,7 +35,7 @@ whose scores were put together. Twelve full copies should be answered within a s
 If a reviewer gives one applicant two different scores, the later line is refused, and the message
 gives both. The same score again counts once.
 
-Pasted text can't always show what was meant, so each of these rules has a limit.
+Pasted text can't always show what was meant, so each of these four rules has a limit.
 
 - **Averages and totals are refused,** since they'd fake a chain. That's any reviewer or applicant
   named Average, Avg, Mean, Median or Total, alone or followed by "score", whatever the capitals. The
@@ -61,8 +61,9 @@ These must always hold:
   place or mark.
 - Nor does spreading an applicant's scores over several lines.
 - A sheet that names each applicant once, and has its first line once, gets the same answer as it
-  did before copies could be stacked, unless the rules with limits, above, refuse it or join its names.
-- A stacked copy's scores are either counted or refused, whether it has commas or tabs.
+  did before copies could be stacked, unless one of those four rules refuses it or joins its names.
+- A stacked copy's scores are either counted or refused, whether it has commas or tabs. A line that
+  mixes the two has the limit above.
 - Names that differ only in those spaces and apostrophes are never ranked as two people.
 - A sheet gets corrections exactly when a chain joins everyone who has scores, and making the
   proposed readings always gives that chain.
@@ -177,6 +178,8 @@ use the essay's merits, and that none passes off the hidden truth as an estimate
   order of its columns changes nothing; that fewer readings wouldn't join it; and the alphabet.
 - For stacked copies: that every line is entered but the repeats of the first, the limit of 300, who's
   listed as on more than one line, and that sheets with no repeats get their old answers.
+- The four rules with limits, each on drawn sheets: averages and totals, the other separator, names
+  that look the same, and scores as reviewers' names. (parsing.tests)
 - That the section gives those rules just the box and "Interviews", copies what the desk's cards
   show, changes no other figure and works by keyboard. (own_search.tests)
 
@@ -226,7 +229,8 @@ In "Your own search":
 In site/src, rules/ has the model, with no vars or views, and sections/ has the essay. desk/ and
 contest/ have the state and views of its two large figures, and parts/ has what the figures share.
 rules/own/ and own/ have the rules and views for a committee's own sheet. Its fit is apart from the
-desk's, which is built and proved for four reviewers and rounds to tenths.
+desk's, which is built and proved for four reviewers and rounds to tenths. test/ has the script for
+high contrast, which needs node and Chromium.
 
 The page uses Stet's look, icons, menus, tooltips, extra/data_table, extra/undo, extra/text_order
 and extra/sortable/dragging. It leaves these parts:
