@@ -48,8 +48,8 @@ Pasted text can't always show what was meant, so each of these four rules has a 
   and so is `Ben,,5` with a tab after it. Other separators, such as semicolons, aren't noticed.
 - **Names that look the same are one person's,** whether an applicant's or a reviewer's. Zero-width
   spaces (U+200B and U+FEFF) are ignored, a run of spaces of any kind is one space, and ’ is '. *The
-  limit:* every other difference but capitals counts, even one that can't be seen. So "Jo Lee" and
-  "JoLee" are two people, as are O'Neil and O‘Neil, and names that differ by a soft hyphen or a joiner.
+  limit:* any other character counts, even one that can't be seen. So "Jo Lee" and "JoLee" are two
+  people, as are O'Neil and O‘Neil, and names that differ by a soft hyphen or a joiner.
 - **A reviewer's name can't be a score,** since the first line may be missing. A numbered reviewer can
   be written as R1, and applicants may be numbers. *The limit:* a number that isn't a score, such as
   101, is a name. So a top line with no valid score, such as `Ann,n/a,-`, still passes for the first.
