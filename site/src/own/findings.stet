@@ -22,7 +22,8 @@ fn explain(problem: Problem) -> Text {
     :score_as_reviewer(name) => "“{name}” looks like a score, so the first line may be missing. Begin with a heading and the reviewers’ names. A numbered reviewer can be written as R1."
     :too_few_reviewers => "There must be at least {min_reviewers} reviewers after the heading."
     :too_many_reviewers => "There can be at most {max_reviewers} reviewers."
-    :tabs_under_commas => "This line’s separator isn’t the first line’s. It has tabs, so change them to commas."
+    :tabs_under_commas =>
+      "This line’s separator isn’t the first line’s. It has tabs, so change them to commas."
     :commas_under_tabs => "This line’s separator isn’t the first line’s. It has commas, so change them to tabs, or put a tab after it if it’s all one name."
     :unnamed_applicant => "The applicant’s name is missing."
     :summary_line(name) => "“{name}” looks like a line of averages or totals. Leave it out, or use a fuller name if this is an applicant."
