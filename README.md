@@ -16,6 +16,8 @@ It's written in Stet, whose pages are experimental, and has only been tried in C
     stet test --thorough --scripts
     stet release                      # writes a site that needs no server of its own to site/dist
 
+The released site has to be served, since it doesn't load straight from disk.
+
 In high contrast (forced colors), the sliders, bars and rulers take the theme's colors, and the best
 six stay gold.
 
@@ -53,6 +55,8 @@ Pasted text can't always show what was meant, so each of these four rules has a 
 - **A reviewer's name can't be a score,** since the first line may be missing. A numbered reviewer can
   be written as R1, and applicants may be numbers. *The limit:* a number that isn't a score, such as
   101, is a name. So a top line with no valid score, such as `Ann,n/a,-`, still passes for the first.
+
+There's no quoting, so a line break inside a name's cell splits the name, and can merge two people.
 
 These must always hold:
 
