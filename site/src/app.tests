@@ -1,5 +1,6 @@
 import random
 import test_tabs { BrowserTab, css, open_blank_tab, open_tab, wait }
+import ./desk/steps { put_plan_on_desk, set_taste }
 import ./parts/words { listed }
 import ./rules/people { pairs }
 
@@ -18,9 +19,8 @@ test "nothing spills off a phone or a tablet" {
   set_time_limit(120s)
   tab = open_tab("/")
   wait(1s)
-  tab.click("A thin chain, Use shared files: 4.8")
-  tab.click("Put this plan on the desk")
-  tab.type(css("#desk [aria-label='Personal taste']"), "10")
+  put_plan_on_desk(tab, "A thin chain", method: "Use shared files")
+  set_taste(tab, 10)
   tab.type("Your guess", "22")
   for width in [360, 600, 840, 1000] {
     tab.resize(width, 800)
@@ -44,9 +44,8 @@ test "with its longest words and fullest piles, the page fits at both ends of ea
   if each(true, false) { tab.add_touch_screen() }
   tab.visit("/")
   tab.set_reduced_motion(true)
-  tab.click(css(".result[aria-label^='Everyone reads everything, Raw scores']"))
-  tab.click("Put this plan on the desk")
-  tab.type(css("#desk [aria-label='Personal taste']"), "10")
+  put_plan_on_desk(tab, "Everyone reads everything")
+  set_taste(tab, 10)
   tab.type("Your guess", "-22")
   tab.type("Stone’s pile", "6")
   tab.click(css("#leveling button", text: "Level the averages"))
@@ -91,8 +90,7 @@ test "all that any tooltip says can be read without hovering" {
 
   tab.type("Stone’s pile", "{rng.between(3, 6)}")
   tab.click(css("#leveling button", text: "Level the averages"))
-  tab.click(css(".result[aria-label^='Rotating pairs, Raw scores']"))
-  tab.click("Put this plan on the desk")
+  put_plan_on_desk(tab, "Rotating pairs")
   in_print = [
     ("#harshness", scores_in_print(tab, "#harshness")),
     ("#leveling", scores_in_print(tab, "#leveling")),

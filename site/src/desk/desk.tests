@@ -2,7 +2,7 @@
 import random { Rng }
 import test_tabs { BrowserTab, css, open_tab }
 import ../rules/people { candidates }
-import ./steps { card, choose, pile, shown }
+import ./steps { card, choose, pile, put_plan_on_desk, shown }
 
 with test_tabs
 
@@ -104,8 +104,7 @@ fn use(tab: BrowserTab, edit model: Model, edit rng: Rng, control: Control) {
     }
     :plan => {
       plan = Plan.all[rng.below(Plan.all.size)]
-      tab.click(css(".result[aria-label^='{plan.label}, Raw scores']"))
-      tab.click("Put this plan on the desk")
+      put_plan_on_desk(tab, plan.label)
       model.arrange(readings_of(plan.assignment()))
       expect shown(tab, ".notice") == "The desk now has the plan “{plan.label}”."
     }

@@ -1,5 +1,5 @@
 import test_tabs { css, open_tab }
-import ./steps { card, choose, shown }
+import ./steps { choose, make_thin_chain, set_taste, shown }
 
 with test_tabs
 
@@ -23,9 +23,7 @@ test "only reviewers with a chain between them get an estimate" {
 test "the essay's chain from Stone to Vale names both go-betweens, in order" {
   set_time_limit(120s)
   tab = open_tab("/")
-  choose(tab, "stone", "Ada", "Share with Marsh")
-  choose(tab, "marsh", "Bao", "Share with Brook")
-  choose(tab, "brook", "Cleo", "Share with Vale")
+  make_thin_chain(tab)
   expect tab.texts(css(".gaps tbody tr"))[2]
     == "Stone or Vale Through Marsh and Brook Stone by 22 Stone by 22"
   choose(tab, "marsh", "Ada", "Move to Brook")
@@ -38,7 +36,7 @@ test "with taste, the estimate follows the two visible scores and not the truth"
   set_time_limit(120s)
   tab = open_tab("/")
   choose(tab, "stone", "Ada", "Share with Marsh")
-  tab.type(css("#desk [aria-label='Personal taste']"), "10")
+  set_taste(tab, 10)
   scores = tab.texts(css(".file.shared b")).filter_map(text => text.to_int())
   seen = scores[1] - scores[0]
   expect seen != 19

@@ -1,5 +1,5 @@
 import test_tabs { BrowserTab, becomes_true, css, open_tab }
-import ../desk/steps { choose, shown }
+import ../desk/steps { choose, pick_result, put_plan_on_desk, shown }
 
 with test_tabs
 
@@ -12,7 +12,8 @@ test "the table bears out what the essay says of it" {
   set_time_limit(120s)
   tab = open_tab("/")
   expect results(tab, 0) == "4.3 3.1 No chain"
-  expect tab.texts(css(".results tbody tr"))[2..5] == [
+  expect tab.texts(css(".results tbody tr"))[1..5] == [
+    "A thin chain Three files join four reviewers 27 4.4 3.2 4.8",
     "Four common files All read one file from each pile 36 4.5 4.3 5.2",
     "Fixed pairs Two readers a file, always the same two 48 5.0 4.8 No chain",
     "Rotating pairs Two readers a file, in every pairing 48 4.9 5.4 5.5",
@@ -40,8 +41,7 @@ test "a plan can be put on the desk, whose own row follows each change" {
   set_time_limit(120s)
   tab = open_tab("/")
   expect results(tab, 6) == results(tab, 0)
-  tab.click("Fixed pairs, Use shared files: No chain")
-  tab.click("Put this plan on the desk")
+  put_plan_on_desk(tab, "Fixed pairs", method: "Use shared files")
   expect tab.is_focused(css("#desk"))
     and shown(tab, ".no-shortlist li") == "Stone Marsh, Brook Vale"
   expect results(tab, 6) == results(tab, 3)
@@ -71,7 +71,7 @@ test "a plan that fails one committee in 300 isn't shown as fair" {
   tab = open_tab("/")
   tab.type(css("#planning input"), "1")
   rotating_pairs = results(tab, 4)
-  tab.click(css(".result[aria-label^='Rotating pairs, Use shared files']"))
+  pick_result(tab, "Rotating pairs", "Use shared files")
   expect tab.texts(css("#planning .lineup li"))[..8].join(", ")
     == "Femi 100%, Uma 100%, Kofi 100%, Ines 100%, Priya 100%, Sami 99%, Dev 1%, Nia 0%"
   expect rotating_pairs == "5.0 5.7 5.9"

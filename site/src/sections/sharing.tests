@@ -1,5 +1,7 @@
 import test_tabs { BrowserTab, css, open_tab }
-import ../desk/steps { card, choose, pile, shown }
+import ../desk/steps {
+  card, choose, make_thin_chain, pick_result, pile, set_taste, shown, use_method,
+}
 import ../parts/words { points }
 import ../rules/people { pairs }
 
@@ -45,10 +47,8 @@ fn cards(tab: BrowserTab, reviewer: Str) -> Map<Text, Int> {
 test "with taste, the corrections and the shortlist follow from the scores on the cards" {
   set_time_limit(120s)
   tab = open_tab("/")
-  choose(tab, "stone", "Ada", "Share with Marsh")
-  choose(tab, "marsh", "Bao", "Share with Brook")
-  choose(tab, "brook", "Cleo", "Share with Vale")
-  tab.type(css("#desk [aria-label='Personal taste']"), "10")
+  make_thin_chain(tab)
+  set_taste(tab, 10)
   piles = ["stone", "marsh", "brook", "vale"].map(reviewer => cards(tab, reviewer))
   added = tenths(tab, ".correction")
   expect added != [120, -70, 50, -100]
@@ -73,7 +73,7 @@ test "with taste, all six estimates follow from the scores on the cards, to a te
   for name in ["Ada", "Femi"] { choose(tab, "stone", name, "Share with Marsh") }
   for name in ["Bao", "Jun"] { choose(tab, "marsh", name, "Share with Brook") }
   choose(tab, "brook", "Cleo", "Share with Vale")
-  tab.type(css("#desk [aria-label='Personal taste']"), "10")
+  set_taste(tab, 10)
   piles = ["stone", "marsh", "brook", "vale"].map(reviewer => cards(tab, reviewer))
 
   // Each link's gap is the average over its shared files, and the gaps add up along the chain.
@@ -93,7 +93,7 @@ test "with taste, all six estimates follow from the scores on the cards, to a te
 test "a file with three readers names them all, on its cards and on the shortlist" {
   set_time_limit(120s)
   tab = open_tab("/")
-  tab.click(css("#desk button", text: "Raw scores"))
+  use_method(tab, "Raw scores")
   choose(tab, "stone", "Femi", "Share with Marsh")
   choose(tab, "stone", "Femi", "Share with Vale")
   expect tab.name_of(card("marsh", "Femi")) == "Femi, 82 from Marsh, shared with Stone and Vale"
@@ -108,11 +108,11 @@ test "a file with three readers names them all, on its cards and on the shortlis
 test "neither raw scores nor leveling finds the right six" {
   set_time_limit(120s)
   tab = open_tab("/")
-  tab.click(css("#desk button", text: "Raw scores"))
+  use_method(tab, "Raw scores")
   expect shown(tab, ".shortlist .tag") == "Priya, Dev, Nia, Xavi, Bao, Femi"
   expect shown(tab, ".correction") == "uncorrected, uncorrected, uncorrected, uncorrected"
   expect shown(tab, ".file.deserving .name") == "Femi, Ines, Kofi, Uma, Sami, Priya"
-  tab.click(css("#desk button", text: "Level the averages"))
+  use_method(tab, "Level the averages")
   expect shown(tab, ".shortlist .tag") == "Sami, Nia, Priya, Gita, Bao, Dev"
   expect shown(tab, ".correction") == "+0 each, +0.2 each, +9.8 each, −10 each"
 }
@@ -150,8 +150,8 @@ test "Reset, Undo and a plan all leave the committee as the reader set it" {
   tab = open_tab("/")
   choose(tab, "stone", "Ada", "Share with Marsh")
   tab.type(css("#desk .by-stone input"), "3")
-  tab.type(css("#desk [aria-label='Personal taste']"), "4")
-  tab.click(css(".result[aria-label^='A thin chain, Raw scores']"))
+  set_taste(tab, 4)
+  pick_result(tab, "A thin chain", "Raw scores")
   committee = "Stone generous by 3, Marsh generous by 7, Brook harsh by 5, Vale generous by 10"
   for (button, readings) in [("Reset", 24), ("Undo", 25), ("Put this plan on the desk", 27)] {
     tab.click(button)
@@ -163,9 +163,9 @@ test "Reset, Undo and a plan all leave the committee as the reader set it" {
 test "a naive shortlist owns up to its assumption, until a chain joins everyone" {
   set_time_limit(120s)
   tab = open_tab("/")
-  tab.click(css("#desk button", text: "Raw scores"))
+  use_method(tab, "Raw scores")
   expect tab.has_text(css(".assumption"), "the reviewers are equally harsh")
-  tab.click(css("#desk button", text: "Level the averages"))
+  use_method(tab, "Level the averages")
   for reviewer in ["Marsh", "Brook", "Vale"] {
     expect tab.has_text(css(".assumption"), "the piles are equally strong")
     expect tab.is_visible("Can’t say")
