@@ -15,51 +15,45 @@ test "the lineup has everyone's merit, with the best six in gold" {
   expect bars.size == 24 and (bars[23].height / bars[0].height - 32.0 / 75.0).abs() < 0.01
 }
 
-test "nothing spills off a phone or a tablet" {
-  set_time_limit(120s)
-  tab = open_tab("/")
-  wait(1s)
-  put_plan_on_desk(tab, "A thin chain", method: "Use shared files")
-  set_taste(tab, 10)
-  tab.type("Your guess", "22")
-  for width in [360, 600, 840, 1000] {
-    tab.resize(width, 800)
-    expect not tab.overflows_horizontally(css("html, figure, .gaps, .results, .file"))
-  }
-}
-
-test "the desk's methods fit the smallest phones" {
-  set_time_limit(120s)
-  tab = open_blank_tab()
-  tab.add_touch_screen()
-  tab.resize(320, 640)
-  tab.visit("/")
-  button = tab.bounding_box("Use shared files")
-  expect button.x + button.width <= 320.0
-}
-
-test "with its longest words and fullest piles, the page fits at both ends of each layout" {
-  set_time_limit(5m)
-  tab = open_blank_tab()
-  if each(true, false) { tab.add_touch_screen() }
-  tab.visit("/")
-  tab.set_reduced_motion(true)
-  put_plan_on_desk(tab, "Everyone reads everything")
-  set_taste(tab, 10)
-  tab.type("Your guess", "-22")
-  tab.type("Stone’s pile", "6")
-  tab.click(css("#leveling button", text: "Level the averages"))
-  for figure in ["#harshness", "#desk"] { tab.type(css("{figure} .by-marsh input"), "15") }
-  for figure in ["#harshness", "#leveling"] { tab.click(css("{figure} summary")) }
+fn expect_to_fit(tab: BrowserTab, widths: [Int]) {
   boxes = [
     "html", "figure", ".controls", ".words", ".shortlist li", ".file", ".gaps", ".results",
     ".scores",
   ]
-  for width in [320, 359, 360, 831, 832, 959, 960, 1023, 1024, 1055, 1056, 1920] {
+  for width in widths {
     tab.resize(width, 800)
     spilling = boxes.filter(box => tab.overflows_horizontally(css(box)))
     expect spilling.map(box => "{box} at {width}") == []
+    last_method = tab.bounding_box("Use shared files")
+    expect last_method.x + last_method.width <= F64(width)
   }
+}
+
+test "the page fits every screen, from how it starts to its longest words and fullest piles" {
+  set_time_limit(5m)
+  tab = open_blank_tab()
+  if each(true, false) { tab.add_touch_screen() }
+  tab.resize(320, 640)
+  tab.visit("/")
+  tab.set_reduced_motion(true)
+  for figure in ["#harshness", "#leveling"] { tab.click(css("{figure} summary")) }
+  expect_to_fit(tab, [320])
+
+  // A thin chain names the most go-betweens.
+  put_plan_on_desk(tab, "A thin chain", method: "Use shared files")
+  set_taste(tab, 10)
+  tab.type("Your guess", "22")
+  wait(1s)
+  expect_to_fit(tab, [360, 600, 840, 1000])
+
+  put_plan_on_desk(tab, "Everyone reads everything")
+  tab.type("Your guess", "-22")
+  tab.type("Stone’s pile", "6")
+  tab.click(css("#leveling button", text: "Level the averages"))
+  for figure in ["#harshness", "#desk"] { tab.type(css("{figure} .by-marsh input"), "15") }
+
+  // These are both ends of each layout.
+  expect_to_fit(tab, [320, 359, 360, 831, 832, 959, 960, 1023, 1024, 1055, 1056, 1920])
 }
 
 // What a figure's table of scores says, in the words of its tooltips.
