@@ -1,6 +1,12 @@
-// Sheets for the other tests to use.
+// Sheets for the other tests to use, and a way to ask what is wrong with one.
 import random { Rng }
+import ./parsing { Problem, parse_sheet }
 import ./scores { Applicant, OwnSheet, Score }
+
+pub fn mistake_in(text: Str) -> (Int, Problem)? {
+  _ = parse_sheet(text) catch mistake { return (mistake.line, mistake.problem) }
+  none
+}
 
 // Each reviewer j gives applicant i the score i/4 + j, and shares files with both neighbors.
 pub fn round_robin(applicant_count: Int) -> Text {

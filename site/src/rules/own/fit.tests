@@ -57,7 +57,7 @@ test "corrections and scores are the least-squares fit" (entries: List<Entry>) {
   if groups(sheet).size == 1 { expect worst_error(sheet) <= 0.501 }
 }
 
-test "so they are on the largest sheets, where they also add up to exactly zero" {
+test "the largest sheets get the least-squares fit, whose corrections add up to exactly zero" {
   set_time_limit(120s)
   var rng = random.new(1)
   sheet = random_sheet(edit rng, 12, 300, each(2, 5, 40))

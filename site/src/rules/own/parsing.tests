@@ -1,5 +1,32 @@
+// The tests of how lines are put together are in files.tests, and those of names in names.tests.
 import random { Rng }
-import ./examples { Column, Entry, Row, round_robin, sheet_of, stacked, typed }
+import ./examples { Column, Entry, Row, mistake_in, round_robin, sheet_of, stacked, typed }
+import ./names { respelled }
+
+// Lines and cells
+
+test "a sheet reads back as it was typed" (entries: List<Entry>) {
+  sheet = sheet_of(entries)
+  for separator in [",", "\t", " , "] { expect parse_sheet(typed(sheet, separator)) == sheet }
+}
+
+test "a blank box has no sheet, and no mistake" {
+  expect parse_sheet(each("", " \n\n", ", ,\n\t\t")) is none
+}
+
+test "spaces, blank lines and blank cells at the end are ignored" {
+  expect parse_sheet("Name , Ash ,\u{a0}Birch,,\r\n , ,\r\n Ann Lee , 0 , ,,,\r\n\r\n")
+    == OwnSheet {
+      reviewers: ["Ash", "Birch"],
+      applicants: [Applicant { name: "Ann Lee", scores: [0, none] }],
+    }
+}
+
+test "quotes don't keep a comma inside a cell" {
+  expect mistake_in("Name,Ash,Birch\n\"Lee, Jo\",3") == (2, :bad_score("Jo\"", "\"Lee", "Ash"))
+}
+
+// Scores
 
 test parse_score {
   "0"                       => 0
@@ -25,36 +52,77 @@ test parse_score {
   "99999999999999999999999" => none
 }
 
-fn mistake_in(text: Str) -> (Int, Problem)? {
-  _ = parse_sheet(text) catch mistake { return (mistake.line, mistake.problem) }
-  none
+test "a bad score is refused, with its reviewer and its applicant as first spelled" {
+  top = "Name,Ash,Birch\n"
+  expect mistake_in(top + "Ann,3,n/a") == (2, :bad_score("n/a", "Ann", "Birch"))
+  expect mistake_in(top + "Ann,100.5") == (2, :bad_score("100.5", "Ann", "Ash"))
+  expect mistake_in(top + "Ann,3.125") == (2, :bad_score("3.125", "Ann", "Ash"))
+  expect mistake_in(top + "Ann,3\nANN,4,x") == (3, :bad_score("x", "Ann", "Birch"))
 }
 
-test mistake_in {
-  "Name,Ash,ash"                        => (1, :reviewer_twice("ash"))
-  "Name,Émile,éMILE"                    => (1, :reviewer_twice("éMILE"))
-  "Name,Ash,,Birch"                     => (1, :unnamed_reviewer)
-  "Name"                                => (1, :too_few_reviewers)
-  "\n,,\nName,Ash,"                     => (3, :too_few_reviewers)
-  "Name,a,b,c,d,e,f,g,h,i,j,k,l,m"      => (1, :too_many_reviewers)
-  "Name,Ash,Birch\nAnn,3,n/a"           => (2, :bad_score("n/a", "Ann", "Birch"))
-  "Name,Ash,Birch\nAnn,100.5"           => (2, :bad_score("100.5", "Ann", "Ash"))
-  "Name,Ash,Birch\nAnn,3.125"           => (2, :bad_score("3.125", "Ann", "Ash"))
-  "Name,Ash,Birch\nAnn,3,4,5"           => (2, :stray_score("5", "Ann"))
-  "Name,Ash,Birch,\nAnn,3,4,,5"         => (2, :stray_score("5", "Ann"))
-  "Name,Ash,Birch\n,3,4"                => (2, :unnamed_applicant)
-  "Name,Ash,Birch\nAnn,3\n\n ann ,,4"   => none
-  "Name,Ash,Birch\nAnn,3\n\n ann ,4"    => (4, :two_scores(300, 400, "Ann", "Ash"))
-  "Name,Ash,Birch\nAnn,,0\nAnn,1,1\n,3" => (3, :two_scores(0, 100, "Ann", "Birch"))
-  "Name,Ash,Birch\nAnn,3\nANN,4,x"      => (3, :bad_score("x", "Ann", "Birch"))
-  "Name,Ash,Birch\nAnn,x\n,3"           => (2, :bad_score("x", "Ann", "Ash"))
-  "Name,Ash,Birch\n\"Lee, Jo\",3"       => (2, :bad_score("Jo\"", "\"Lee", "Ash"))
-  "Ash,Ash,Birch\nAsh,3"                => none
+test "a score under no reviewer is refused" {
+  expect mistake_in(each("Name,Ash,Birch\nAnn,3,4,5", "Name,Ash,Birch,\nAnn,3,4,,5"))
+    == (2, :stray_score("5", "Ann"))
 }
 
-test "a blank box has no sheet, and no mistake" {
-  expect parse_sheet(each("", " \n\n", ", ,\n\t\t")) is none
+// The first line
+
+test "the first line has a heading, and then 2 to 12 reviewers who each have a name" {
+  expect mistake_in("Name") == (1, :too_few_reviewers)
+  expect mistake_in("\n,,\nName,Ash,") == (3, :too_few_reviewers)
+  expect mistake_in("Name,a,b,c,d,e,f,g,h,i,j,k,l,m") == (1, :too_many_reviewers)
+  expect mistake_in("Name,Ash,,Birch") == (1, :unnamed_reviewer)
 }
+
+test "the heading, a reviewer and an applicant may have the same name" {
+  expect mistake_in("Ash,Ash,Birch\nAsh,3") is none
+}
+
+test "an applicant's line is never taken for the first line" (scores: [Score?; 3]) {
+  line = Applicant { name: "Ann", scores: scores.map(score => score) }
+  sheet = OwnSheet { reviewers: ["Ash", "Birch", "Cedar"], applicants: [line] }
+  for separator in [",", "\t"] {
+    expect mistake_in(typed(sheet, separator).lines()[1])?.0 == 1
+  }
+}
+
+test "a first line is never taken for an applicant's, under another heading" {
+  names: List<Text> = ["Ash", "R1", "0", "1", "07", "2.5", ".5", "3.", "100", "101", "1.125", "-1"]
+  reviewers = "{names[each(0..names.size)]},{names[each(0..names.size)]}"
+  expect mistake_in("Name,{reviewers}\nAnn,3,4\nApplicant,{reviewers}") is not none
+}
+
+test "a missing first line is named as one, even where it makes another mistake" {
+  expect mistake_in(each("Ann,5", "Ann,,5,4", "Ann,5,5", "Ann,n/a,5", "Name,5,2\nName,5,2"))
+    == (1, :score_as_reviewer("5"))
+}
+
+// Repeats of the first line
+
+test "the first line is ignored when it comes again, but counts in the line numbers" {
+  again = each("Name,Ash,Birch", " Name , Ash,Birch,,", "\u{feff}Name,Ash,Birch\r")
+  expect parse_sheet("Name,Ash,Birch\nAnn,3\n{again}\nBen,,4")
+    == parse_sheet("Name,Ash,Birch\nAnn,3\nBen,,4")
+  expect mistake_in("Name,Ash,Birch\nAnn,3\n{again}\nBen,x") == (4, :bad_score("x", "Ben", "Ash"))
+}
+
+test "a repeat is ignored even with a blank heading, numbered reviewers or a full sheet" {
+  twice = each("\tAsh\tBirch\n\tAsh\tBirch\t", "Name,101,102\nName,101,102")
+  expect parse_sheet(twice)?.applicants == []
+  full = round_robin(300)
+  expect parse_sheet("{full}\n{full.lines()[0]}") == parse_sheet(full)
+}
+
+test "a line that's only like the first is read as an applicant's" {
+  top = "Name,Ash,Birch\nAnn,3\n"
+  expect mistake_in(top + "Name,Birch,Ash") == (3, :bad_score("Birch", "Name", "Ash"))
+  expect mistake_in(top + "Name,ash,Birch") == (3, :bad_score("ash", "Name", "Ash"))
+  expect mistake_in(top + "Who,Ash,Birch") == (3, :bad_score("Ash", "Who", "Ash"))
+  expect mistake_in(top + each("Name,Ash", "Name,Ash,Birch,Cedar"))
+    == (3, :bad_score("Ash", "Name", "Ash"))
+}
+
+// Separators
 
 test "the first line alone chooses between tabs and commas" {
   expect parse_sheet("\n\tAsh\tBirch\nLee, Jo\t60\t70\nRoy\t\t72") == OwnSheet {
@@ -84,93 +152,34 @@ test "under tabs, a line with none is refused just if it has a digit after a com
     == [Applicant { name: unread.trim(), scores: [none, none] }]
 }
 
-test "spaces, blank lines and blank cells at the end are ignored" {
-  expect parse_sheet("Name , Ash ,\u{a0}Birch,,\r\n , ,\r\n Ann Lee , 0 , ,,,\r\n\r\n")
-    == OwnSheet {
-      reviewers: ["Ash", "Birch"],
-      applicants: [Applicant { name: "Ann Lee", scores: [0, none] }],
-    }
+test "a stacked copy's scores are counted or refused, whichever separator each copy has" (
+  entries: List<Entry>,
+  with_tabs: List<Column>,
+) {
+  // With digits in the reviewers' names, a copy's first line would give it away.
+  sheet = OwnSheet {
+    ..sheet_of(entries),
+    reviewers: ["Ash", "Birch", "Cedar", "Elm", "Fir", "Oak"],
+  }
+
+  lines = stacked(sheet).lines()
+  has_tabs = List.filled_by(lines.size, at => {
+    with_tabs.any(column => column == at / (sheet.applicants.size + 1))
+  })
+
+  text = List
+    .filled_by(lines.size, at => lines[at].replace(",", if has_tabs[at] { "\t" } else { "," }))
+    .join("\n")
+  found = parse_sheet(text) catch mistake {
+    expect has_tabs[mistake.line - 1] != has_tabs[0]
+    return
+  }
+
+  expect found?.applicants.filter(file => file.reader_count() > 0)
+    == sheet.applicants.filter(file => file.reader_count() > 0)
 }
 
-test "the first line is ignored when it comes again, but counts in the line numbers" {
-  again = each("Name,Ash,Birch", " Name , Ash,Birch,,", "\u{feff}Name,Ash,Birch\r")
-  expect parse_sheet("Name,Ash,Birch\nAnn,3\n{again}\nBen,,4")
-    == parse_sheet("Name,Ash,Birch\nAnn,3\nBen,,4")
-  expect mistake_in("Name,Ash,Birch\nAnn,3\n{again}\nBen,x") == (4, :bad_score("x", "Ben", "Ash"))
-}
-
-test "so it is if its heading is blank, its reviewers are numbers or the sheet is full" {
-  twice = each("\tAsh\tBirch\n\tAsh\tBirch\t", "Name,101,102\nName,101,102")
-  expect parse_sheet(twice)?.applicants == []
-  full = round_robin(300)
-  expect parse_sheet("{full}\n{full.lines()[0]}") == parse_sheet(full)
-}
-
-test "a line that's only like the first is read as an applicant's" {
-  top = "Name,Ash,Birch\nAnn,3\n"
-  expect mistake_in(top + "Name,Birch,Ash") == (3, :bad_score("Birch", "Name", "Ash"))
-  expect mistake_in(top + "Name,ash,Birch") == (3, :bad_score("ash", "Name", "Ash"))
-  expect mistake_in(top + "Who,Ash,Birch") == (3, :bad_score("Ash", "Who", "Ash"))
-  expect mistake_in(top + each("Name,Ash", "Name,Ash,Birch,Cedar"))
-    == (3, :bad_score("Ash", "Name", "Ash"))
-}
-
-test "300 applicants are read, and one more is refused" {
-  expect parse_sheet(round_robin(300) + "\n\n,,")?.applicants.size == 300
-  expect mistake_in(round_robin(301)) == (302, :too_many_applicants)
-}
-
-test "lines with the same name are one applicant, as first spelled, and blanks erase nothing" {
-  expect parse_sheet(
-    "Name,Ash,Birch\nÉmile\nBen,1\n éMILE ,0\nEmile,5\nÉMILE,,4\némile,,"
-  )?.applicants
-    == [
-      Applicant { name: "Émile", scores: [0, 400] },
-      Applicant { name: "Ben", scores: [100, none] },
-      Applicant { name: "Emile", scores: [500, none] },
-    ]
-}
-
-test "the same score again counts once, however it's written" {
-  expect parse_sheet("Name,Ash,Birch\nAnn,3\nAnn,3.00,4")?.applicants
-    == [Applicant { name: "Ann", scores: [300, 400] }]
-}
-
-fn spread_in(lines: Str) -> List<Text>? { parse_sheet("Name,Ash,Birch\n{lines}")?.spread }
-
-test spread_in {
-  "Ann,3,4\nBen,1"                     => []
-  "Ann,3\nAnn\nBen\nBen,1,2\nCy\nCy,," => []
-  "ann\nAnn,0\nAnn\nANN,,0"            => ["ann"]
-  "Ann,3,4\nAnn,3\nAnn,,4"             => ["Ann"]
-}
-
-test "the limit is on applicants, however many lines they take" {
-  set_time_limit(120s)
-  sheet = parse_sheet(round_robin(300)) else panic("blank")
-  copies = stacked(sheet)
-  expect parse_sheet(copies)?.applicants == sheet.applicants
-  expect mistake_in("{copies}\nA301") == (3613, :too_many_applicants)
-}
-
-test "after 300 applicants, a line with no name is one too many only if nothing was repeated" {
-  full = round_robin(300)
-  expect mistake_in("{full}\n\n{each(",3", "A301,x")}") == (303, :too_many_applicants)
-  expect mistake_in("{full}\n{each("a1", full.lines()[0])}\n,3") == (303, :unnamed_applicant)
-}
-
-test "a summary is named as one, even where it makes another mistake" {
-  expect mistake_in(each("Name,Ash,Birch,,Avg", "Name,a,b,c,d,e,f,g,h,i,j,k,l,Avg"))
-    == (1, :summary_column("Avg"))
-  expect mistake_in("Name,Ash,Birch\n{each("Total,150", "Total,3.333", "Total")}")
-    == (2, :summary_line("Total"))
-  expect mistake_in("{round_robin(300)}\nTotal,1") == (302, :summary_line("Total"))
-}
-
-test "a sheet reads back as it was typed" (entries: List<Entry>) {
-  sheet = sheet_of(entries)
-  for separator in [",", "\t", " , "] { expect parse_sheet(typed(sheet, separator)) == sheet }
-}
+// Averages and totals
 
 fn in_any_capitals(name: Str, edit rng: Rng) -> Text {
   var text = ""
@@ -202,6 +211,21 @@ test "a summary is never read as a reviewer or an applicant, wherever it is" (
   }
 }
 
+test "a summary is refused however it's spaced" (seed: u32) {
+  var rng = random.new(seed)
+  label = respelled(summary_label(edit rng), edit rng)
+  expect mistake_in("Name,Ash,{label}") == (1, :summary_column(label))
+  expect mistake_in("Name,Ash,Birch\n{label},3,4") == (2, :summary_line(label))
+}
+
+test "a summary is named as one, even where it makes another mistake" {
+  expect mistake_in(each("Name,Ash,Birch,,Avg", "Name,a,b,c,d,e,f,g,h,i,j,k,l,Avg"))
+    == (1, :summary_column("Avg"))
+  expect mistake_in("Name,Ash,Birch\n{each("Total,150", "Total,3.333", "Total")}")
+    == (2, :summary_line("Total"))
+  expect mistake_in("{round_robin(300)}\nTotal,1") == (302, :summary_line("Total"))
+}
+
 test "a summary's label may be the heading of every copy, or part of a longer name" (
   entries: List<Entry>,
   column: Column,
@@ -218,120 +242,35 @@ test "a summary's label may be the heading of every copy, or part of a longer na
   expect found.reviewers == sheet.reviewers and found.applicants == sheet.applicants
 }
 
-test "a stacked copy's scores are counted or refused, whichever separator each copy has" (
-  entries: List<Entry>,
-  with_tabs: List<Column>,
-) {
-  // With digits in the reviewers' names, a copy's first line would give it away.
-  sheet = OwnSheet {
-    ..sheet_of(entries),
-    reviewers: ["Ash", "Birch", "Cedar", "Elm", "Fir", "Oak"],
-  }
+// The limit of 300 applicants, and missing names
 
-  lines = stacked(sheet).lines()
-  has_tabs = List.filled_by(lines.size, at => {
-    with_tabs.any(column => column == at / (sheet.applicants.size + 1))
-  })
-
-  text = List
-    .filled_by(lines.size, at => lines[at].replace(",", if has_tabs[at] { "\t" } else { "," }))
-    .join("\n")
-  found = parse_sheet(text) catch mistake {
-    expect has_tabs[mistake.line - 1] != has_tabs[0]
-    return
-  }
-
-  expect found?.applicants.filter(file => file.reader_count() > 0)
-    == sheet.applicants.filter(file => file.reader_count() > 0)
+test "300 applicants are read, and one more is refused" {
+  expect parse_sheet(round_robin(300) + "\n\n,,")?.applicants.size == 300
+  expect mistake_in(round_robin(301)) == (302, :too_many_applicants)
 }
 
-// These are all different people, though most are a small step from another.
-const people: List<Text> = [
-  "Jo Lee", "JoLee", "Jo-Lee", "Jo\u{200c}Lee", "O'Neil", "ONeil", "O Neil", "O‘Neil",
-  "Émile d'Or d'Ax", "Emile d'Or d'Ax", "İpek", "ipek",
-]
-
-const spaces =
-  " \u{a0}\u{1680}\u{2000}\u{2002}\u{2003}\u{2007}\u{2009}\u{200a}\u{202f}\u{205f}\u{3000}"
-
-// The same name, as another keyboard or program might have written it.
-fn respelled(name: Str, edit rng: Rng) -> Text {
-  kinds = spaces.chars.list()
-  var text = ""
-  for letter in " {name} ".chars {
-    for _ in 0..if letter == ' ' { rng.between(1, 3) } else { 1 } {
-      text.add(["\u{200b}", "\u{feff}", "", "", ""][rng.below(5)])
-      text.push_char(match letter {
-        ' ' => kinds[rng.below(kinds.size)]
-        '\'' if rng.below(2) == 0 => '’'
-        else => letter
-      })
-    }
-  }
-
-  unicode.trim(text)
+test "the limit is on applicants, however many lines they take" {
+  set_time_limit(120s)
+  sheet = parse_sheet(round_robin(300)) else panic("blank")
+  copies = stacked(sheet)
+  expect parse_sheet(copies)?.applicants == sheet.applicants
+  expect mistake_in("{copies}\nA301") == (3613, :too_many_applicants)
 }
 
-test "two spellings are one applicant, or one reviewer, just when they're of one name" (seed: u32) {
-  var rng = random.new(seed)
-  person = people[rng.below(people.size)]
-  for other in people {
-    first = respelled(person, edit rng)
-    second = respelled(other, edit rng)
-    files = parse_sheet("Name,Ash,Birch\n{first},3\n{second},,4")?.applicants
-    if other == person {
-      expect files == [Applicant { name: first, scores: [300, 400] }]
-      expect mistake_in("Name,{first},{second}") == (1, :reviewer_twice(second))
-    } else {
-      expect files?.size == 2 and mistake_in("Name,{first},{second}") is none
-    }
-  }
+test "a line with scores and no name is refused" {
+  expect mistake_in("Name,Ash,Birch\n,3,4") == (2, :unnamed_applicant)
 }
 
-test "a copy's first line is a repeat just when it spells the same reviewers" (seed: u32) {
-  var rng = random.new(seed)
-  person = people[rng.below(people.size)]
-  top = "Name,Ash,{respelled(person, edit rng)}\nAnn,3,4"
-  for other in people {
-    text = "{top}\nName,{respelled("Ash", edit rng)},{respelled(other, edit rng)}"
-    if other == person {
-      expect parse_sheet(text) == parse_sheet(top)
-    } else {
-      expect mistake_in(text)?.0 == 3
-    }
-  }
+test "after 300 applicants, a line with no name is one too many only if nothing was repeated" {
+  full = round_robin(300)
+  expect mistake_in("{full}\n\n{each(",3", "A301,x")}") == (303, :too_many_applicants)
+  expect mistake_in("{full}\n{each("a1", full.lines()[0])}\n,3") == (303, :unnamed_applicant)
 }
 
-test "a summary is refused however it's spaced" (seed: u32) {
-  var rng = random.new(seed)
-  label = respelled(summary_label(edit rng), edit rng)
-  expect mistake_in("Name,Ash,{label}") == (1, :summary_column(label))
-  expect mistake_in("Name,Ash,Birch\n{label},3,4") == (2, :summary_line(label))
-}
+// The order of refusals
 
-test "a missing name is still a mistake, after a name that's only a zero-width space" {
-  expect mistake_in("Name,Ash,Birch\n\u{200b},3\n,,4") == (3, :unnamed_applicant)
-}
-
-test "another spelling of a name doesn't count toward the 300" {
-  expect parse_sheet("{round_robin(300)}\nA\u{200b}1,,,5")?.spread == ["A1"]
-}
-
-test "an applicant's line is never taken for the first line" (scores: [Score?; 3]) {
-  line = Applicant { name: "Ann", scores: scores.map(score => score) }
-  sheet = OwnSheet { reviewers: ["Ash", "Birch", "Cedar"], applicants: [line] }
-  for separator in [",", "\t"] {
-    expect mistake_in(typed(sheet, separator).lines()[1])?.0 == 1
-  }
-}
-
-test "nor is a first line ever taken for an applicant's, under another heading" {
-  names: List<Text> = ["Ash", "R1", "0", "1", "07", "2.5", ".5", "3.", "100", "101", "1.125", "-1"]
-  reviewers = "{names[each(0..names.size)]},{names[each(0..names.size)]}"
-  expect mistake_in("Name,{reviewers}\nAnn,3,4\nApplicant,{reviewers}") is not none
-}
-
-test "a missing first line is named as one, even where it makes another mistake" {
-  expect mistake_in(each("Ann,5", "Ann,,5,4", "Ann,5,5", "Ann,n/a,5", "Name,5,2\nName,5,2"))
-    == (1, :score_as_reviewer("5"))
+test "only the first bad line is refused" {
+  top = "Name,Ash,Birch\n"
+  expect mistake_in(top + "Ann,x\n,3") == (2, :bad_score("x", "Ann", "Ash"))
+  expect mistake_in(top + "Ann,,0\nAnn,1,1\n,3") == (3, :two_scores(0, 100, "Ann", "Birch"))
 }

@@ -68,7 +68,7 @@ fn spread_out(sheet: OwnSheet, edit rng: Rng) -> Text {
   "{first_line}\n{lines.join("\n")}"
 }
 
-test "nor does spreading scores over several lines, in any order and with any capitals" (
+test "spreading scores over several lines, in any order and any capitals, changes no result" (
   seed: u32,
   width: Width,
   height: Height,
