@@ -1,6 +1,6 @@
 import random
 import test_tabs { BrowserTab, css, open_blank_tab, open_tab, wait }
-import ./desk/steps { put_plan_on_desk, set_taste }
+import ./desk/steps { put_plan_on_desk, set_taste, use_method }
 import ./parts/words { listed }
 import ./rules/people { pairs }
 
@@ -13,6 +13,29 @@ test "the lineup has everyone's merit, with the best six in gold" {
   expect tab.texts(css("#merit li"))[23] == "Esme 32"
   bars = tab.bounding_boxes(css("#merit .bar"))
   expect bars.size == 24 and (bars[23].height / bars[0].height - 32.0 / 75.0).abs() < 0.01
+}
+
+fn pressed_in_pickers(tab: BrowserTab) -> List<Text> {
+  [
+    "#leveling [aria-label='How to rank the files']",
+    "#desk [aria-label='What dragging does']",
+    "#desk [aria-label='How to rank the files']",
+    "#planning [aria-label='How the files are dealt']",
+  ].map(picker => tab.texts(css("{picker} [aria-pressed=true]")).join(" and "))
+}
+
+test "each picker has one button pressed, which only its own buttons change" {
+  set_time_limit(120s)
+  tab = open_tab("/")
+  expect pressed_in_pickers(tab)
+    == ["Raw scores", "Drag to share", "Use shared files", "One strong pile"]
+  tab.click("Drag to move")
+  use_method(tab, "Level the averages")
+  tab.click("Random piles")
+  picked: List<Text> = ["Raw scores", "Drag to move", "Level the averages", "Random piles"]
+  expect pressed_in_pickers(tab) == picked
+  put_plan_on_desk(tab, "Fixed pairs")
+  expect pressed_in_pickers(tab) == picked
 }
 
 fn expect_to_fit(tab: BrowserTab, widths: [Int]) {

@@ -58,6 +58,35 @@ test "a mistake takes the place of all results, and leaves the text" {
 
 // Corrections, places and chains
 
+test "README.md's example puts the harsh reviewer's lone file first" {
+  tab = open_with("Name,Ash,Birch,Cedar\nAnn,60,70\nBen,,72,78\nCy,58,,74\nDi,66\nEd,,,80", 2)
+  expect own_texts(tab, ".reviewers tbody tr")
+    == ["Ash 3 2 +8.67", "Birch 2 2 −1.33", "Cedar 3 2 −7.33"]
+  expect own_texts(tab, ".ranking tbody tr") == [
+    "1 Di Interview 74.67 3 66.00",
+    "2 Ed Interview 72.67 1 80.00",
+    "3 Ben 70.67 2 75.00",
+    "4 Ann 68.67 5 65.00",
+    "5 Cy 66.67 3 66.00",
+  ]
+  expect own_texts(tab, "h3") == ["The reviewers", "The ranking"]
+}
+
+test "corrected scores aren't clipped" {
+  tab = open_with("Name,Ash,Birch\nAnn,0,100\nBen,100\nCy,,0", 1)
+  expect own_texts(tab, ".reviewers td:last-child") == ["+50.00", "−50.00"]
+  expect own_texts(tab, ".ranking tbody tr")
+    == ["1 Ben Interview 150.00 1 100.00", "2 Ann 50.00 2 50.00", "3 Cy −50.00 3 0.00"]
+  expect own_texts(tab, ".thin b") == ["Ann"]
+}
+
+test "a lone reviewer needs no chain" {
+  tab = open_with("Name,Ash,Birch\nAnn,3\nBen,4", 1)
+  expect own_texts(tab, ".reviewers tbody tr") == ["Ash 2 0 +0.00", "Birch 0 0 None"]
+  expect own_texts(tab, ".ranking tbody tr") == ["1 Ben Interview 4.00 1 4.00", "2 Ann 3.00 2 3.00"]
+  expect own_texts(tab, "h3") == ["The reviewers", "The ranking"]
+}
+
 // These are the results, with 2 interviews, of five files that three reviewers disagree on.
 const five_corrections: List<Text> = ["Ash 3 3 +6.73", "Birch 3 3 +0.33", "Cedar 4 3 −7.07"]
 
@@ -104,6 +133,7 @@ test "a thin chain is corrected, ranked and warned of, and a tie at the line isn
   expect tab.is_visible("Not read yet") and own_texts(tab, ".unread") == ["Hal"]
   expect own_texts(tab, ".thin")
     == ["A comparison between reviewers rests on each of these files alone: Ann, Cy, Ed and Flo."]
+  expect own_texts(tab, ".mark.tied") == ["Tied at the line"; 3]
   tab.type("Interviews", "2")
   expect marked(tab, "Interview") == "Ben, Cy" and marked(tab, "Tied at the line") == ""
   tab.type("Interviews", "5")
@@ -213,6 +243,14 @@ test "a curly apostrophe and a straight one make one person" {
   changed = "Name,Ash,Birch\nO’Neil,3\no'neil,4\nONeil,2"
   expect_refusal(tab, changed, 3, :two_scores(300, 400, "O’Neil", "Ash"))
   expect_refusal(tab, "Name,O'Neil,O’Neil\nAnn,3,4", 1, :reviewer_twice("O’Neil"))
+}
+
+test "quotes are part of a name, so a line break inside them splits it" {
+  tab = open_with("Name\tAsh\tBirch\n\"Ann\nLee\"\t3\n\"Jo\nLee\"\t\t5\nBen\t4\t4", 1)
+  expect own_texts(tab, ".reviewers td:last-child") == ["+0.50", "−0.50"]
+  expect own_texts(tab, ".ranking tbody tr")
+    == ["1 Ben Tied at the line 4.00 1 4.00", `1 Lee" Tied at the line 4.00 1 4.00`]
+  expect own_texts(tab, ".unread") == [`"Ann and "Jo`] and own_texts(tab, ".spread") == [`Lee"`]
 }
 
 // The first line

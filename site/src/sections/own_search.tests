@@ -1,6 +1,6 @@
 // The tests of what the page makes of a sheet are in own/findings.tests.
 import test_tabs { css, open_blank_tab, open_tab }
-import ../desk/steps { choose, make_thin_chain, set_taste, use_method }
+import ../desk/steps { choose, make_thin_chain, put_plan_on_desk, set_taste, use_method }
 import ../own/steps as own_steps { enter, marked, open_with, own_texts, thin_sheet }
 import ../rules/own/examples { round_robin }
 
@@ -74,6 +74,24 @@ test "the desk's scores are copied only when asked for, and the box never change
   enter(tab, thin_sheet)
   tab.type("Interviews", "2")
   expect tab.texts(css("main > :not(#own)")) == others
+}
+
+test "a copy of fixed pairs has no chain, and a copy of rotating pairs has a firm one" {
+  set_time_limit(120s)
+  tab = open_with("", 1)
+  put_plan_on_desk(tab, "Fixed pairs")
+  tab.click("Copy the desk’s scores")
+  expect own_texts(tab, "h3") == ["No chain", "The reviewers"]
+  expect own_texts(tab, ".groups li") == ["Stone and Marsh", "Brook and Vale"]
+  expect own_texts(tab, ".proposed li") == ["Brook reads Ada’s file."]
+  expect own_texts(tab, ".reviewers tbody tr")
+    == ["Stone 12 12", "Marsh 12 12", "Brook 12 12", "Vale 12 12"]
+
+  put_plan_on_desk(tab, "Rotating pairs")
+  tab.click("Copy the desk’s scores")
+  expect own_texts(tab, "h3") == ["The reviewers", "The ranking"]
+  expect own_texts(tab, ".reviewers td:last-child") == ["+12.00", "−7.00", "+5.00", "−10.00"]
+  expect own_texts(tab, ".ranking tbody tr")[5] == "6 Sami 65.00 10 56.50"
 }
 
 test "the copy has just what the cards show, whatever the desk's method and sliders" {

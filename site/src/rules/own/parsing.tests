@@ -117,6 +117,7 @@ test "a line that's only like the first is read as an applicant's" {
   top = "Name,Ash,Birch\nAnn,3\n"
   expect mistake_in(top + "Name,Birch,Ash") == (3, :bad_score("Birch", "Name", "Ash"))
   expect mistake_in(top + "Name,ash,Birch") == (3, :bad_score("ash", "Name", "Ash"))
+  expect mistake_in(top + "Na\u{200b}me,Ash,Birch") == (3, :bad_score("Ash", "Na\u{200b}me", "Ash"))
   expect mistake_in(top + "Who,Ash,Birch") == (3, :bad_score("Ash", "Who", "Ash"))
   expect mistake_in(top + each("Name,Ash", "Name,Ash,Birch,Cedar"))
     == (3, :bad_score("Ash", "Name", "Ash"))
@@ -273,4 +274,19 @@ test "only the first bad line is refused" {
   top = "Name,Ash,Birch\n"
   expect mistake_in(top + "Ann,x\n,3") == (2, :bad_score("x", "Ann", "Ash"))
   expect mistake_in(top + "Ann,,0\nAnn,1,1\n,3") == (3, :two_scores(0, 100, "Ann", "Birch"))
+}
+
+test "of two mistakes in an applicant's line, the one on the left is told" {
+  top = "Name,Ash,Birch\n"
+  expect mistake_in(top + ",x") == (2, :unnamed_applicant)
+  expect mistake_in(top + "Ann,x,3,4") == (2, :bad_score("x", "Ann", "Ash"))
+}
+
+test "a second score is told only if the line has no other mistake" {
+  expect mistake_in("Name,Ash,Birch\nAnn,3\nAnn,4,,5") == (3, :stray_score("5", "Ann"))
+}
+
+test "of a summary and a score in the first line, the one on the left is told" {
+  expect mistake_in("Name,Total,5") == (1, :summary_column("Total"))
+  expect mistake_in("Name,5,Total") == (1, :score_as_reviewer("5"))
 }
