@@ -265,6 +265,7 @@ test "a line with scores and no name is refused" {
 test "after 300 applicants, a line with no name is one too many only if nothing was repeated" {
   full = round_robin(300)
   expect mistake_in("{full}\n\n{each(",3", "A301,x")}") == (303, :too_many_applicants)
+  expect mistake_in("{round_robin(299)}\n{each("", "a1")}\n,3") == (302, :unnamed_applicant)
   expect mistake_in("{full}\n{each("a1", full.lines()[0])}\n,3") == (303, :unnamed_applicant)
 }
 
