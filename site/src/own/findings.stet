@@ -1,6 +1,6 @@
 // What the page makes of the box. It's given the text and the interviews, and reads nothing else.
 import ../parts/words { listed, two_decimals }
-import ../rules/own/groups { Reading }
+import ../rules/own/groups { Proposal }
 import ../rules/own/parsing { Mistake, Problem, parse_sheet }
 import ../rules/own/places { Interviews, alphabetical }
 import ../rules/own/report { report_on }
@@ -61,12 +61,12 @@ view Results(sheet: OwnSheet, interviews: Interviews) {
       <NoChain sheet={sheet} groups={groups} proposed={proposed}/>
       <Reviewers sheet={sheet} corrections={none}/>
     }
-    :ranked(corrections, standings, thin_links) => {
+    :ranked(corrections, placings, thin_links) => {
       if not thin_links.is_empty() {
         <ThinChain names={thin_links.map(row => sheet.applicants[row].name)}/>
       }
       <Reviewers sheet={sheet} corrections={corrections}/>
-      if not standings.is_empty() { <Ranking standings={standings}/> }
+      if not placings.is_empty() { <Ranking placings={placings}/> }
     }
   }
   if not @unread.is_empty() {
@@ -83,7 +83,7 @@ view Results(sheet: OwnSheet, interviews: Interviews) {
   }
 }
 
-view NoChain(sheet: OwnSheet, groups: List<List<Int>>, proposed: List<Reading>) {
+view NoChain(sheet: OwnSheet, groups: List<List<Int>>, proposed: List<Proposal>) {
   <div class="warning-note">
     <h3>"No chain"</h3>
     <p>
@@ -97,9 +97,9 @@ view NoChain(sheet: OwnSheet, groups: List<List<Int>>, proposed: List<Reading>) 
     </ul>
     <p>"{proposed.size.with_noun("more reading", "more readings")} would join them:"</p>
     <ul class="proposed">
-      for reading in proposed key reading.reviewer {
+      for proposal in proposed key proposal.reviewer {
         <li>
-          "{sheet.reviewers[reading.reviewer]} reads {sheet.applicants[reading.row].name}’s file."
+          "{sheet.reviewers[proposal.reviewer]} reads {sheet.applicants[proposal.row].name}’s file."
         </li>
       }
     </ul>

@@ -1,7 +1,7 @@
 import fields { Fields }
 import extra/data_table { Query, Table, column }
 import ../parts/words { signed_two_decimals, two_decimals }
-import ../rules/own/places { Mark, Standing }
+import ../rules/own/places { Mark, Placing }
 import ../rules/own/scores { Hundredths, OwnSheet, max_applicants }
 
 data ReviewerRow { name: Text, files: Int, shared: Int, correction: Text }
@@ -43,14 +43,14 @@ pub view Reviewers(sheet: OwnSheet, corrections: List<Hundredths?>?) {
 data RankingRow { place: Int, name: Text, mark: Text, score: Text, raw_place: Int, raw: Text }
 RankingRow is Fields
 
-pub view Ranking(standings: List<Standing>) {
-  live rows = standings.map(standing => RankingRow {
-    place: standing.place,
-    name: standing.averages.name,
-    mark: standing.mark?.label else "",
-    score: two_decimals(standing.averages.corrected),
-    raw_place: standing.raw_place,
-    raw: two_decimals(standing.averages.raw),
+pub view Ranking(placings: List<Placing>) {
+  live rows = placings.map(placing => RankingRow {
+    place: placing.place,
+    name: placing.averages.name,
+    mark: placing.mark?.label else "",
+    score: two_decimals(placing.averages.corrected),
+    raw_place: placing.raw_place,
+    raw: two_decimals(placing.averages.raw),
   })
 
   live columns = [

@@ -2,6 +2,7 @@
 // a Sheet, and a Sheet has no merit or harshness in it.
 import ./people { Candidate, Reviewer, candidate_count, candidates, reviewer_count }
 
+// An invented reviewer gives whole points.
 pub type Score = Int where 0 <= it <= 100
 
 // There's a row for each file, with a place in it for each reviewer.

@@ -1,7 +1,7 @@
 // Sheets for the other tests to use, and a way to ask what is wrong with one.
 import random { Rng }
 import ./parsing { Problem, parse_sheet }
-import ./scores { Applicant, OwnSheet, Score }
+import ./scores { Applicant, OwnSheet, OwnScore }
 
 pub fn mistake_in(text: Str) -> (Int, Problem)? {
   _ = parse_sheet(text) catch mistake { return (mistake.line, mistake.problem) }
@@ -25,7 +25,7 @@ pub fn round_robin(applicant_count: Int) -> Text {
 // With so few columns and rows, generated scores often overlap.
 pub type Column = Int where 0 <= it < 6
 pub type Row = Int where 0 <= it < 8
-pub type Entry = (Column, Row, Score)
+pub type Entry = (Column, Row, OwnScore)
 
 pub fn sheet_of(entries: [Entry]) -> OwnSheet {
   var applicants = List.filled_by(8, row => Applicant { name: "A{row}", scores: [none; 6] })
@@ -70,9 +70,9 @@ pub fn random_sheet(
 ) -> OwnSheet {
   var applicants = List<Applicant>()
   for row in 0..file_count {
-    var scores = List<Score?>.filled(reviewer_count, none)
+    var scores = List<OwnScore?>.filled(reviewer_count, none)
     for _ in 0..rng.between(0, most_readers) {
-      scores[rng.below(reviewer_count)] = Score(rng.between(0, 10_000))
+      scores[rng.below(reviewer_count)] = OwnScore(rng.between(0, 10_000))
     }
 
     applicants.push(Applicant { name: "A{row}", scores })

@@ -1,12 +1,12 @@
 // Puts a sheet's lines together, into one file for each applicant.
 import ./names { name_key }
-import ./scores { Applicant, Score }
+import ./scores { Applicant, OwnScore }
 
 // A reviewer has given one applicant two scores. If either won, the order of the lines would
 // matter.
-pub data Clash { reviewer: Int, earlier: Score, later: Score }
+pub data Clash { reviewer: Int, earlier: OwnScore, later: OwnScore }
 
-spec fn holds(scores: [Score?], reviewer: Int, score: Score) -> Bool {
+spec fn holds(scores: [OwnScore?], reviewer: Int, score: OwnScore) -> Bool {
   0 <= reviewer < scores.size and scores[reviewer] == score
 }
 
@@ -14,13 +14,13 @@ spec fn is_named(lines: [Applicant], key: Str) -> Bool {
   any line in lines { name_key(line.name) == key }
 }
 
-spec fn is_given(lines: [Applicant], key: Str, reviewer: Int, score: Score) -> Bool {
+spec fn is_given(lines: [Applicant], key: Str, reviewer: Int, score: OwnScore) -> Bool {
   any line in lines {
     name_key(line.name) == key and holds(line.scores, reviewer, score)
   }
 }
 
-spec fn disagree(a: [Score?], b: [Score?]) -> Bool {
+spec fn disagree(a: [OwnScore?], b: [OwnScore?]) -> Bool {
   any reviewer, cell in a {
     cell is not none and b.get(reviewer) is some(some(other)) and cell != other
   }
@@ -36,7 +36,7 @@ pub type Files {
   // Each name has one file, with every score from its lines and no others.
   claim every key: Text { @by_key.has(key) == is_named(@entered, key) }
   claim every key, file in @by_key {
-    name_key(file.name) == key and every reviewer: Int, score: Score {
+    name_key(file.name) == key and every reviewer: Int, score: OwnScore {
       holds(file.scores, reviewer, score) == is_given(@entered, key, reviewer, score)
     }
   }
@@ -81,17 +81,17 @@ pub fn Files.enter(edit self, line: Applicant) fails Clash {
   @entered = proof_only(@entered + [line])
 }
 
-fn combined(held: [Score?], added: [Score?]) -> List<Score?> fails Clash {
+fn combined(held: [OwnScore?], added: [OwnScore?]) -> List<OwnScore?> fails Clash {
   require held.size == added.size
   claim fails == disagree(held, added)
   claim if succeeds {
-    result.size == held.size and every reviewer: Int, score: Score {
+    result.size == held.size and every reviewer: Int, score: OwnScore {
       holds(result, reviewer, score)
         == (holds(held, reviewer, score) or holds(added, reviewer, score))
     }
   }
 
-  var scores = List<Score?>()
+  var scores = List<OwnScore?>()
   for reviewer, cell in added {
     if held[reviewer] is some(earlier) and cell is some(later) and earlier != later {
       fail Clash { reviewer, earlier, later }
@@ -103,9 +103,9 @@ fn combined(held: [Score?], added: [Score?]) -> List<Score?> fails Clash {
   scores
 }
 
-proof fn same_scores(a: [Score?], b: [Score?]) {
+proof fn same_scores(a: [OwnScore?], b: [OwnScore?]) {
   require a.size == b.size
-  require every reviewer: Int, score: Score {
+  require every reviewer: Int, score: OwnScore {
     holds(a, reviewer, score) == holds(b, reviewer, score)
   }
 
@@ -115,7 +115,7 @@ proof fn same_scores(a: [Score?], b: [Score?]) {
 // However the same scores are spread over lines, and in whatever order, they make the same files.
 pub proof fn layout_is_ignored(a: Files, b: Files) {
   require every key: Text { is_named(a.entered, key) == is_named(b.entered, key) }
-  require every key: Text, reviewer: Int, score: Score {
+  require every key: Text, reviewer: Int, score: OwnScore {
     is_given(a.entered, key, reviewer, score) == is_given(b.entered, key, reviewer, score)
   }
 

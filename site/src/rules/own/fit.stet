@@ -106,7 +106,7 @@ fn solve(system: [List<Int>]) -> Fit {
   Fit { numerators: rows.map(row => row[system.size]), denominator: previous }
 }
 
-pub proof fn fit_ignores_line_order(a: OwnSheet, b: OwnSheet) {
+pub proof fn fit_ignores_applicant_order(a: OwnSheet, b: OwnSheet) {
   require a.reviewers == b.reviewers and is_permutation(a.applicants, b.applicants)
   require are_all_joined(a.applicants, a.scorers()) and are_all_joined(b.applicants, b.scorers())
   require Fit(a) returns _ and Fit(b) returns _

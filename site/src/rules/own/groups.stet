@@ -82,21 +82,22 @@ pub fn thin_links(sheet: OwnSheet) -> List<Int> {
   found
 }
 
-pub data Reading { reviewer: Int, row: Int }
+// A reading that the page asks for, which nobody has made yet.
+pub data Proposal { reviewer: Int, row: Int }
 
 // One more reading can join only two groups, so it takes one for each group after the first.
-pub fn joining_readings(sheet: OwnSheet) -> List<Reading> {
+pub fn joining_readings(sheet: OwnSheet) -> List<Proposal> {
   claim result.size == max(groups(sheet).size - 1, 0)
-  claim every reading in result {
-    sheet.scorers().has(reading.reviewer)
-      and 0 <= reading.row < sheet.applicants.size
-      and not sheet.applicants[reading.row].is_read_by(reading.reviewer)
+  claim every proposal in result {
+    sheet.scorers().has(proposal.reviewer)
+      and 0 <= proposal.row < sheet.applicants.size
+      and not sheet.applicants[proposal.row].is_read_by(proposal.reviewer)
   }
 
   // Someone from each later group reads a file that the first group has read.
-  claim every at, reading in result {
-    reading.reviewer == groups(sheet)[at + 1][0]
-      and sheet.applicants[reading.row].is_read_by(groups(sheet)[0][0])
+  claim every at, proposal in result {
+    proposal.reviewer == groups(sheet)[at + 1][0]
+      and sheet.applicants[proposal.row].is_read_by(groups(sheet)[0][0])
   }
 
   apart = groups(sheet)
@@ -111,7 +112,7 @@ pub fn joining_readings(sheet: OwnSheet) -> List<Reading> {
     }
   }
 
-  apart[1..].map(group => Reading { reviewer: group[0], row })
+  apart[1..].map(group => Proposal { reviewer: group[0], row })
 }
 
 // Whatever scores are given, making the proposed readings joins everyone.
@@ -121,14 +122,14 @@ pub proof fn proposals_join(before: OwnSheet, after: OwnSheet) {
   require every row, file in before.applicants {
     every reviewer: Int {
       after.applicants[row].is_read_by(reviewer)
-        == (file.is_read_by(reviewer) or joining_readings(before).has(Reading { reviewer, row }))
+        == (file.is_read_by(reviewer) or joining_readings(before).has(Proposal { reviewer, row }))
     }
   }
 
   claim are_all_joined(after.applicants, after.scorers())
 
   apart = groups(before)
-  readings = joining_readings(before)
+  proposals = joining_readings(before)
   prove every row, file in before.applicants {
     every reviewer in 0..file.scores.size {
       if has_scored(file, reviewer) { has_scored(after.applicants[row], reviewer) }
@@ -139,9 +140,9 @@ pub proof fn proposals_join(before: OwnSheet, after: OwnSheet) {
 
   prove every at, group in apart { are_joined(after.applicants, group[0], apart[0][0]) } by {
     if at > 0 {
-      row = readings[at - 1].row
-      prove readings[at - 1] == Reading { reviewer: group[0], row }
-      prove readings.has(Reading { reviewer: group[0], row })
+      row = proposals[at - 1].row
+      prove proposals[at - 1] == Proposal { reviewer: group[0], row }
+      prove proposals.has(Proposal { reviewer: group[0], row })
       prove after.applicants[row].is_read_by(group[0])
       prove after.applicants[row].is_read_by(apart[0][0])
       joins.sharing_joins(after.applicants, group[0], apart[0][0])

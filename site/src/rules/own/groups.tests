@@ -1,5 +1,5 @@
 import ./examples { Column, Entry, Row, sheet_of }
-import ./scores { Score }
+import ./scores { OwnScore }
 
 // The slow way is to keep adding anyone who shares a file with someone who's been reached.
 fn reached_from(start: Int, entries: [Entry]) -> List<Int> {
@@ -33,10 +33,10 @@ test "groups and thin links agree with a slow search" (entries: List<Entry>) {
 
 test "the proposed readings give a chain, whatever the scores" (
   entries: List<Entry>,
-  score: Score,
+  score: OwnScore,
 ) {
   made = joining_readings(sheet_of(entries))
-    .map(reading => (Column(reading.reviewer), Row(reading.row), score))
+    .map(proposal => (Column(proposal.reviewer), Row(proposal.row), score))
   expect groups(sheet_of(entries + made)).size == min(entries.size, 1)
 }
 

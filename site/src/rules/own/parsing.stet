@@ -2,7 +2,7 @@
 import unicode
 import ./files { Files }
 import ./names { name_key, plain_spelling }
-import ./scores { Applicant, OwnSheet, Score, max_applicants, max_reviewers, min_reviewers }
+import ./scores { Applicant, OwnSheet, OwnScore, max_applicants, max_reviewers, min_reviewers }
 
 pub type Problem =
   | unnamed_reviewer
@@ -18,7 +18,7 @@ pub type Problem =
   | too_many_applicants
   | bad_score(cell: Text, applicant: Text, reviewer: Text)
   | stray_score(cell: Text, applicant: Text)
-  | two_scores(earlier: Score, later: Score, applicant: Text, reviewer: Text)
+  | two_scores(earlier: OwnScore, later: OwnScore, applicant: Text, reviewer: Text)
 
 // `line` counts from 1, and counts blank lines too.
 pub data Mistake { line: Int, problem: Problem }
@@ -107,7 +107,7 @@ fn enter_line(edit files: Files, line: Str, first: FirstLine, earlier: [Str]) fa
   }
 
   // 4. The scores, from the left.
-  var scores = List<Score?>.filled(first.reviewers.size, none)
+  var scores = List<OwnScore?>.filled(first.reviewers.size, none)
   for column, cell in cells[1..] {
     if cell.is_empty() { continue }
     reviewer = first.reviewers.get(column) else fail Problem.stray_score(cell, name)
@@ -160,9 +160,9 @@ fn is_summary(name: Str) -> Bool {
   (key.strip_suffix(" score") else key) is "average" | "avg" | "mean" | "median" | "total"
 }
 
-fn parse_score(cell: Str) -> Score? {
+fn parse_score(cell: Str) -> OwnScore? {
   (whole, after_point) = cell.cut('.')
   decimals = after_point else ""
   if decimals.size > 2 or (whole.is_empty() and decimals.is_empty()) { return none }
-  Score.of(try "{whole}{decimals.pad_end(2, fill: '0')}".parse_digits(10))
+  OwnScore.of(try "{whole}{decimals.pad_end(2, fill: '0')}".parse_digits(10))
 }

@@ -78,7 +78,7 @@ test "the heading, a reviewer and an applicant may have the same name" {
   expect mistake_in("Ash,Ash,Birch\nAsh,3") is none
 }
 
-test "an applicant's line is never taken for the first line" (scores: [Score?; 3]) {
+test "an applicant's line is never taken for the first line" (scores: [OwnScore?; 3]) {
   line = Applicant { name: "Ann", scores: scores.map(score => score) }
   sheet = OwnSheet { reviewers: ["Ash", "Birch", "Cedar"], applicants: [line] }
   for separator in [",", "\t"] {

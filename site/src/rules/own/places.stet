@@ -11,12 +11,12 @@ pub table Mark | label: Str {
 }
 
 pub data Averages { name: Text, corrected: Hundredths, raw: Hundredths }
-pub data Standing { averages: Averages, place: Int, raw_place: Int, mark: Mark? }
+pub data Placing { averages: Averages, place: Int, raw_place: Int, mark: Mark? }
 
 // Names that the alphabet can't tell apart go by their bytes, and not by their order in the sheet.
 pub fn alphabetical(name: Str) -> (Text, Text) { (text_order.sort_key(name), name) }
 
-fn standing_in(field: [Averages], own: Averages, interviews: Interviews) -> Standing {
+fn placing_in(field: [Averages], own: Averages, interviews: Interviews) -> Placing {
   ahead = field.count(other => other.corrected > own.corrected)
   level_or_ahead = field.count(other => other.corrected >= own.corrected)
   mark: Mark? = if ahead >= interviews {
@@ -27,7 +27,7 @@ fn standing_in(field: [Averages], own: Averages, interviews: Interviews) -> Stan
     :interview
   }
 
-  Standing {
+  Placing {
     averages: own,
     place: ahead + 1,
     raw_place: field.count(other => other.raw > own.raw) + 1,
@@ -35,23 +35,23 @@ fn standing_in(field: [Averages], own: Averages, interviews: Interviews) -> Stan
   }
 }
 
-pub spec fn is_placed(standing: Standing, field: [Averages], interviews: Int) -> Bool {
-  own = standing.averages
+pub spec fn is_placed(placing: Placing, field: [Averages], interviews: Int) -> Bool {
+  own = placing.averages
   tie_size = field.count(other => other.corrected == own.corrected)
-  left = interviews - (standing.place - 1)
-  standing.place == 1 + field.count(other => other.corrected > own.corrected)
-    and standing.raw_place == 1 + field.count(other => other.raw > own.raw)
-    and (standing.mark is none) == (standing.place > interviews)
-    and (standing.mark == :tied) == (0 < left < tie_size)
+  left = interviews - (placing.place - 1)
+  placing.place == 1 + field.count(other => other.corrected > own.corrected)
+    and placing.raw_place == 1 + field.count(other => other.raw > own.raw)
+    and (placing.mark is none) == (placing.place > interviews)
+    and (placing.mark == :tied) == (0 < left < tie_size)
 }
 
-pub fn rank(field: [Averages], interviews: Interviews) -> List<Standing> {
-  claim is_permutation(result.map(standing => standing.averages), field)
+pub fn rank(field: [Averages], interviews: Interviews) -> List<Placing> {
+  claim is_permutation(result.map(placing => placing.averages), field)
   claim every at in 1..result.size {
     result[at - 1].averages.corrected >= result[at].averages.corrected
   }
 
-  claim every standing in result { is_placed(standing, field, interviews) }
+  claim every placing in result { is_placed(placing, field, interviews) }
 
   // Nobody is treated worse than someone whose score is no higher.
   claim every a in result {
@@ -65,8 +65,8 @@ pub fn rank(field: [Averages], interviews: Interviews) -> List<Standing> {
   }
 
   // No interview goes unused, and no more are promised than there are.
-  claim every at, standing in result {
-    if at < interviews { standing.mark is not none } else { standing.mark != :interview }
+  claim every at, placing in result {
+    if at < interviews { placing.mark is not none } else { placing.mark != :interview }
   }
 
   ordered = field.sorted_by(own => alphabetical(own.name)).sorted_by(own => -own.corrected)
@@ -77,7 +77,7 @@ pub fn rank(field: [Averages], interviews: Interviews) -> List<Standing> {
     position_is_within_tie(ordered, at)
   }
 
-  ordered.map(own => standing_in(field, own, interviews))
+  ordered.map(own => placing_in(field, own, interviews))
 }
 
 proof fn position_is_within_tie(ordered: [Averages], at: Int) {
@@ -95,5 +95,5 @@ proof fn position_is_within_tie(ordered: [Averages], at: Int) {
 pub proof fn rank_ignores_order(a: [Averages], b: [Averages], interviews: Interviews) {
   require is_permutation(a, b)
   require rank(a, interviews) returns _ and rank(b, interviews) returns _
-  claim every standing in rank(a, interviews) { rank(b, interviews).has(standing) }
+  claim every placing in rank(a, interviews) { rank(b, interviews).has(placing) }
 }

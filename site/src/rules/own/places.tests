@@ -16,6 +16,6 @@ test "equal figures are listed alphabetically, whatever their order in the sheet
   names: List<Text> = ["A2", "A10", "ann", "Bo", "Emile", "Émile", "Zed"]
   field = names.map(name => Averages { name, corrected: 100, raw: 0 })
   for given in [field, field.reversed()] {
-    expect rank(given, 6).map(standing => standing.averages.name) == names
+    expect rank(given, 6).map(placing => placing.averages.name) == names
   }
 }

@@ -1,14 +1,14 @@
 // All that the page says about a real committee's sheet.
 import ../tenths { divide_rounded }
-import ./fit { Fit, fit_ignores_line_order }
-import ./groups { Reading, groups, joining_readings, thin_links }
+import ./fit { Fit, fit_ignores_applicant_order }
+import ./groups { Proposal, groups, joining_readings, thin_links }
 import ./joins { are_all_joined, are_joined, joins_last }
-import ./places { Averages, Interviews, Standing, rank, rank_ignores_order }
+import ./places { Averages, Interviews, Placing, rank, rank_ignores_order }
 import ./scores { Applicant, Hundredths, OwnSheet }
 
 pub type Report =
-  | no_chain(groups: List<List<Int>>, proposed: List<Reading>)
-  | ranked(corrections: List<Hundredths?>, standings: List<Standing>, thin_links: List<Int>)
+  | no_chain(groups: List<List<Int>>, proposed: List<Proposal>)
+  | ranked(corrections: List<Hundredths?>, placings: List<Placing>, thin_links: List<Int>)
 
 pub fn report_on(sheet: OwnSheet, interviews: Interviews) -> Report uses nothing {
   claim (result is :ranked(_, _, _)) == are_all_joined(sheet.applicants, sheet.scorers())
@@ -24,10 +24,10 @@ pub fn report_on(sheet: OwnSheet, interviews: Interviews) -> Report uses nothing
   claim if result is :ranked(_, _, _) { Fit(sheet) returns _ }
 
   // Everyone who has a score is ranked, once.
-  claim if result is :ranked(_, standings, _) {
-    standings == rank(field_of(sheet, Fit(sheet)), interviews)
+  claim if result is :ranked(_, placings, _) {
+    placings == rank(field_of(sheet, Fit(sheet)), interviews)
       and is_permutation(
-        standings.map(standing => standing.averages.name),
+        placings.map(placing => placing.averages.name),
         sheet.applicants.filter(file => file.reader_count() > 0).map(file => file.name),
       )
   }
@@ -41,14 +41,14 @@ pub fn report_on(sheet: OwnSheet, interviews: Interviews) -> Report uses nothing
   })
 
   field = field_of(sheet, fit)
-  standings = rank(field, interviews)
+  placings = rank(field, interviews)
   proof {
-    placed = standings.map(standing => standing.averages)
+    placed = placings.map(placing => placing.averages)
     permutation_map(placed, field, own => own.name)
-    prove placed.map(own => own.name) == standings.map(standing => standing.averages.name)
+    prove placed.map(own => own.name) == placings.map(placing => placing.averages.name)
   }
 
-  :ranked(corrections, standings, thin_links(sheet))
+  :ranked(corrections, placings, thin_links(sheet))
 }
 
 fn field_of(sheet: OwnSheet, fit: Fit) -> List<Averages> {
@@ -67,13 +67,13 @@ fn averages(file: Applicant, fit: Fit) -> Averages {
 }
 
 // Reordering the lines of applicants changes nobody's correction, score, place or mark.
-pub proof fn line_order_is_ignored(a: OwnSheet, b: OwnSheet, interviews: Interviews) {
+pub proof fn applicant_order_is_ignored(a: OwnSheet, b: OwnSheet, interviews: Interviews) {
   require a.reviewers == b.reviewers and is_permutation(a.applicants, b.applicants)
   require report_on(a, interviews) returns _ and report_on(b, interviews) returns _
-  claim if report_on(a, interviews) is :ranked(corrections, standings, _) {
+  claim if report_on(a, interviews) is :ranked(corrections, placings, _) {
     report_on(b, interviews) is :ranked(same, reordered, _)
       and same == corrections
-      and every standing in standings { reordered.has(standing) }
+      and every placing in placings { reordered.has(placing) }
   }
 
   if not are_all_joined(a.applicants, a.scorers()) { return }
@@ -85,7 +85,7 @@ pub proof fn line_order_is_ignored(a: OwnSheet, b: OwnSheet, interviews: Intervi
 
   prove report_on(a, interviews) is :ranked(_, _, _)
     and report_on(b, interviews) is :ranked(_, _, _)
-  fit_ignores_line_order(a, b)
+  fit_ignores_applicant_order(a, b)
   fit = Fit(a)
   rank_ignores_order(field_of(a, fit), field_of(b, fit), interviews)
 }

@@ -14,12 +14,12 @@ fn shuffled(sheet: OwnSheet, edit rng: Rng) -> OwnSheet {
   OwnSheet { reviewers: columns.map(column => sheet.reviewers[column]), applicants }
 }
 
-// Each reviewer's correction by name, and the standings.
-fn results(text: Str, interviews: Interviews) -> (List<(Text, Int)>, List<Standing>)? {
+// Each reviewer's correction by name, and the placings.
+fn results(text: Str, interviews: Interviews) -> (List<(Text, Int)>, List<Placing>)? {
   sheet = parse_sheet(text) else panic("the text is blank")
-  :ranked(corrections, standings, _) = report_on(sheet, interviews) else return none
+  :ranked(corrections, placings, _) = report_on(sheet, interviews) else return none
   named = sheet.scorers().map(at => (sheet.reviewers[at], corrections[at] else panic("a scorer")))
-  (named.sorted(), standings)
+  (named.sorted(), placings)
 }
 
 type Width = Int where 2 <= it <= 12
@@ -79,9 +79,7 @@ test "spreading scores over several lines, in any order and any capitals, change
   sheet = random_sheet(edit rng, width, height, 4)
   var found = results(spread_out(sheet, edit rng), interviews)
   if edit found is some(ranked) {
-    for edit standing in ranked.1 {
-      standing.averages.name = standing.averages.name.upper_ascii()
-    }
+    for edit placing in ranked.1 { placing.averages.name = placing.averages.name.upper_ascii() }
   }
 
   expect found == results(typed(sheet, ","), interviews)
@@ -89,9 +87,9 @@ test "spreading scores over several lines, in any order and any capitals, change
 
 test "figures that round to the same hundredth share a place" {
   sheet = parse_sheet("Name,Ash,Birch\nBen,1.01,1\nAnn,1.01,1.01\nCy,1,1.01") else panic("blank")
-  :ranked(_, standings, _) = report_on(sheet, 2) else panic("no chain")
-  expect standings.map(it => it.averages.name).join(" ") == "Ann Ben Cy"
-  expect standings.all(it => it.place == 1 and it.raw_place == 1 and it.mark == :tied)
+  :ranked(_, placings, _) = report_on(sheet, 2) else panic("no chain")
+  expect placings.map(it => it.averages.name).join(" ") == "Ann Ben Cy"
+  expect placings.all(it => it.place == 1 and it.raw_place == 1 and it.mark == :tied)
 }
 
 test "a sheet with no scores has nothing to correct or rank" {

@@ -5,10 +5,10 @@ pub const max_reviewers = 12
 pub const max_applicants = 300
 
 pub type Hundredths = Int
-pub type Score = Hundredths where 0 <= it <= 10_000
+pub type OwnScore = Hundredths where 0 <= it <= 10_000
 
 // There's a place in `scores` for each reviewer, which is none if they didn't read the file.
-pub data Applicant { name: Text, scores: List<Score?> } where scores.size <= max_reviewers
+pub data Applicant { name: Text, scores: List<OwnScore?> } where scores.size <= max_reviewers
 
 // `spread` names the applicants whose scores came from more than one line.
 pub data OwnSheet { reviewers: List<Text>, applicants: List<Applicant>, spread: List<Text> = [] }
