@@ -63,7 +63,7 @@ view Results(sheet: OwnSheet, interviews: Interviews) {
     }
     :ranked(corrections, placings, thin_links) => {
       if not thin_links.is_empty() {
-        <ThinChain names={thin_links.map(row => sheet.applicants[row].name)}/>
+        <ThinChain names={thin_links.map(index => sheet.applicants[index].name)}/>
       }
       <Reviewers sheet={sheet} corrections={corrections}/>
       if not placings.is_empty() { <Ranking placings={placings}/> }
@@ -99,7 +99,7 @@ view NoChain(sheet: OwnSheet, groups: List<List<Int>>, proposed: List<Proposal>)
     <ul class="proposed">
       for proposal in proposed key proposal.reviewer {
         <li>
-          "{sheet.reviewers[proposal.reviewer]} reads {sheet.applicants[proposal.row].name}’s file."
+          "{sheet.reviewers[proposal.reviewer]} reads {sheet.applicants[proposal.index].name}’s file."
         </li>
       }
     </ul>

@@ -22,14 +22,14 @@ pub fn round_robin(applicant_count: Int) -> Text {
   text
 }
 
-// With so few columns and rows, generated scores often overlap.
+// With so few reviewers and files, generated scores often overlap.
 pub type Column = Int where 0 <= it < 6
-pub type Row = Int where 0 <= it < 8
-pub type Entry = (Column, Row, OwnScore)
+pub type Index = Int where 0 <= it < 8
+pub type Entry = (Column, Index, OwnScore)
 
 pub fn sheet_of(entries: [Entry]) -> OwnSheet {
-  var applicants = List.filled_by(8, row => Applicant { name: "A{row}", scores: [none; 6] })
-  for (column, row, score) in entries { applicants[row].scores[column] = score }
+  var applicants = List.filled_by(8, index => Applicant { name: "A{index}", scores: [none; 6] })
+  for (column, index, score) in entries { applicants[index].scores[column] = score }
   OwnSheet { reviewers: List.filled_by(6, column => "R{column}"), applicants }
 }
 
@@ -69,13 +69,13 @@ pub fn random_sheet(
   most_readers: Int,
 ) -> OwnSheet {
   var applicants = List<Applicant>()
-  for row in 0..file_count {
+  for index in 0..file_count {
     var scores = List<OwnScore?>.filled(reviewer_count, none)
     for _ in 0..rng.between(0, most_readers) {
       scores[rng.below(reviewer_count)] = OwnScore(rng.between(0, 10_000))
     }
 
-    applicants.push(Applicant { name: "A{row}", scores })
+    applicants.push(Applicant { name: "A{index}", scores })
   }
 
   OwnSheet { reviewers: List.filled_by(reviewer_count, column => "R{column}"), applicants }

@@ -1,6 +1,9 @@
 // Puts a sheet's lines together, into one file for each applicant.
 import ./names { name_key }
-import ./scores { Applicant, OwnScore }
+import ./scores { Applicant, OwnScore, max_reviewers }
+
+// What one line of the box says of an applicant, which may be just a part of their file.
+pub data Line { name: Text, scores: List<OwnScore?> } where scores.size <= max_reviewers
 
 // A reviewer has given one applicant two scores. If either won, the order of the lines would
 // matter.
@@ -10,11 +13,11 @@ spec fn holds(scores: [OwnScore?], reviewer: Int, score: OwnScore) -> Bool {
   0 <= reviewer < scores.size and scores[reviewer] == score
 }
 
-spec fn is_named(lines: [Applicant], key: Str) -> Bool {
+spec fn is_named(lines: [Line], key: Str) -> Bool {
   any line in lines { name_key(line.name) == key }
 }
 
-spec fn is_given(lines: [Applicant], key: Str, reviewer: Int, score: OwnScore) -> Bool {
+spec fn is_given(lines: [Line], key: Str, reviewer: Int, score: OwnScore) -> Bool {
   any line in lines {
     name_key(line.name) == key and holds(line.scores, reviewer, score)
   }
@@ -30,7 +33,7 @@ spec fn disagree(a: [OwnScore?], b: [OwnScore?]) -> Bool {
 pub type Files {
   by_key: Map<Text, Applicant> = Map(),
   pub readonly spread: Set<Text> = Set(),
-  entered: ProofOnly<List<Applicant>> = proof_only([]),
+  entered: ProofOnly<List<Line>> = proof_only([]),
 }
   claim every line in @entered { name_key(line.name) returns _ }
   // Each name has one file, with every score from its lines and no others.
@@ -54,7 +57,7 @@ pub fn Files.named(self, name: Str) -> read Applicant? { @by_key.get(name_key(na
 // They come in the order in which they were first named.
 pub fn Files.applicants(self) -> List<Applicant> { @by_key.values() }
 
-pub fn Files.enter(edit self, line: Applicant) fails Clash {
+pub fn Files.enter(edit self, line: Line) fails Clash {
   claim fails == any earlier in old @entered {
     name_key(earlier.name) == name_key(line.name) and disagree(earlier.scores, line.scores)
   }
@@ -62,7 +65,10 @@ pub fn Files.enter(edit self, line: Applicant) fails Clash {
   claim @entered == if fails { old @entered } else { old @entered + [line] }
 
   // A name stays as it was first spelled, and no score is ever replaced or lost.
-  claim if not is_named(old @entered, name_key(line.name)) { @named(line.name) == line }
+  claim if not is_named(old @entered, name_key(line.name)) {
+    @named(line.name) == Applicant { name: line.name, scores: line.scores }
+  }
+
   claim every key, file in old @by_key {
     @by_key[key].name == file.name and every reviewer, cell in file.scores {
       cell is none or @by_key[key].scores[reviewer] == cell
@@ -72,10 +78,13 @@ pub fn Files.enter(edit self, line: Applicant) fails Clash {
   key = name_key(line.name)
   if edit @by_key.get(key) is some(file) {
     scores = combined(file.scores, line.scores)
-    if file.reader_count() > 0 and line.reader_count() > 0 { @spread.add(file.name) }
+    if file.reader_count() > 0 and line.scores.any(cell => cell is not none) {
+      @spread.add(file.name)
+    }
+
     file.scores = scores
   } else {
-    @by_key[key] = line
+    @by_key[key] = Applicant { name: line.name, scores: line.scores }
   }
 
   @entered = proof_only(@entered + [line])

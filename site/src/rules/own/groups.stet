@@ -64,65 +64,67 @@ pub fn groups(sheet: OwnSheet) -> List<List<Int>> {
   found
 }
 
-// The rows without which some of the reviewers who have scores would have no chain between them.
+// The indexes of the files without which some of the reviewers who have scores would have no chain
+// between them.
 pub fn thin_links(sheet: OwnSheet) -> List<Int> {
-  claim every row: Int {
-    result.has(row)
-      == (0 <= row < sheet.applicants.size
-        and not are_all_joined(sheet.applicants.without(row), sheet.scorers()))
+  claim every index: Int {
+    result.has(index)
+      == (0 <= index < sheet.applicants.size
+        and not are_all_joined(sheet.applicants.without(index), sheet.scorers()))
   }
 
   scorers = sheet.scorers()
   var found = List<Int>()
-  for row in 0..sheet.applicants.size {
-    labels = labels_of(sheet.applicants[..row] + sheet.applicants[row + 1..], sheet.reviewers.size)
-    if scorers.any(reviewer => labels[reviewer] != labels[scorers[0]]) { found.push(row) }
+  for index in 0..sheet.applicants.size {
+    labels =
+      labels_of(sheet.applicants[..index] + sheet.applicants[index + 1..], sheet.reviewers.size)
+    if scorers.any(reviewer => labels[reviewer] != labels[scorers[0]]) { found.push(index) }
   }
 
   found
 }
 
-// A reading that the page asks for, which nobody has made yet.
-pub data Proposal { reviewer: Int, row: Int }
+// A reading that the page asks for, of the file at this index.
+pub data Proposal { reviewer: Int, index: Int }
 
 // One more reading can join only two groups, so it takes one for each group after the first.
 pub fn joining_readings(sheet: OwnSheet) -> List<Proposal> {
   claim result.size == max(groups(sheet).size - 1, 0)
   claim every proposal in result {
     sheet.scorers().has(proposal.reviewer)
-      and 0 <= proposal.row < sheet.applicants.size
-      and not sheet.applicants[proposal.row].is_read_by(proposal.reviewer)
+      and 0 <= proposal.index < sheet.applicants.size
+      and not sheet.applicants[proposal.index].is_read_by(proposal.reviewer)
   }
 
   // Someone from each later group reads a file that the first group has read.
   claim every at, proposal in result {
     proposal.reviewer == groups(sheet)[at + 1][0]
-      and sheet.applicants[proposal.row].is_read_by(groups(sheet)[0][0])
+      and sheet.applicants[proposal.index].is_read_by(groups(sheet)[0][0])
   }
 
   apart = groups(sheet)
   first = apart.first() else return []
-  row = sheet.applicants.find_where(file => file.is_read_by(first[0]))
+  index = sheet.applicants.find_where(file => file.is_read_by(first[0]))
     else panic("everyone in a group has scores")
   prove every group in apart[1..] {
-    sheet.scorers().has(group[0]) and not sheet.applicants[row].is_read_by(group[0])
+    sheet.scorers().has(group[0]) and not sheet.applicants[index].is_read_by(group[0])
   } by {
-    if sheet.applicants[row].is_read_by(group[0]) {
+    if sheet.applicants[index].is_read_by(group[0]) {
       joins.sharing_joins(sheet.applicants, first[0], group[0])
     }
   }
 
-  apart[1..].map(group => Proposal { reviewer: group[0], row })
+  apart[1..].map(group => Proposal { reviewer: group[0], index })
 }
 
 // Whatever scores are given, making the proposed readings joins everyone.
 pub proof fn proposals_join(before: OwnSheet, after: OwnSheet) {
   require joining_readings(before) returns _
   require after.applicants.size == before.applicants.size
-  require every row, file in before.applicants {
+  require every index, file in before.applicants {
     every reviewer: Int {
-      after.applicants[row].is_read_by(reviewer)
-        == (file.is_read_by(reviewer) or joining_readings(before).has(Proposal { reviewer, row }))
+      after.applicants[index].is_read_by(reviewer)
+        == (file.is_read_by(reviewer) or joining_readings(before).has(Proposal { reviewer, index }))
     }
   }
 
@@ -130,21 +132,21 @@ pub proof fn proposals_join(before: OwnSheet, after: OwnSheet) {
 
   apart = groups(before)
   proposals = joining_readings(before)
-  prove every row, file in before.applicants {
+  prove every index, file in before.applicants {
     every reviewer in 0..file.scores.size {
-      if has_scored(file, reviewer) { has_scored(after.applicants[row], reviewer) }
+      if has_scored(file, reviewer) { has_scored(after.applicants[index], reviewer) }
     }
   } by {
-    prove after.applicants[row].is_read_by(reviewer)
+    prove after.applicants[index].is_read_by(reviewer)
   }
 
   prove every at, group in apart { are_joined(after.applicants, group[0], apart[0][0]) } by {
     if at > 0 {
-      row = proposals[at - 1].row
-      prove proposals[at - 1] == Proposal { reviewer: group[0], row }
-      prove proposals.has(Proposal { reviewer: group[0], row })
-      prove after.applicants[row].is_read_by(group[0])
-      prove after.applicants[row].is_read_by(apart[0][0])
+      index = proposals[at - 1].index
+      prove proposals[at - 1] == Proposal { reviewer: group[0], index }
+      prove proposals.has(Proposal { reviewer: group[0], index })
+      prove after.applicants[index].is_read_by(group[0])
+      prove after.applicants[index].is_read_by(apart[0][0])
       joins.sharing_joins(after.applicants, group[0], apart[0][0])
     }
   }

@@ -1,13 +1,13 @@
-import ./examples { Column, Entry, Row, sheet_of }
+import ./examples { Column, Entry, Index, sheet_of }
 import ./scores { OwnScore }
 
 // The slow way is to keep adding anyone who shares a file with someone who's been reached.
 fn reached_from(start: Int, entries: [Entry]) -> List<Int> {
   var reached: List<Int> = [start]
   for _ in 0..6 {
-    for (a, row, _) in entries {
-      for (b, other_row, _) in entries {
-        if row == other_row and reached.has(a) and not reached.has(b) { reached.push(b) }
+    for (a, index, _) in entries {
+      for (b, other_index, _) in entries {
+        if index == other_index and reached.has(a) and not reached.has(b) { reached.push(b) }
       }
     }
   }
@@ -25,9 +25,9 @@ test "groups and thin links agree with a slow search" (entries: List<Entry>) {
 
   expect groups(sheet) == expected
   if expected.size != 1 { return }
-  for row in 0..8 {
-    others = entries.filter(entry => entry.1 != row)
-    expect thin_links(sheet).has(row) == (reached_from(expected[0][0], others) != expected[0])
+  for index in 0..8 {
+    others = entries.filter(entry => entry.1 != index)
+    expect thin_links(sheet).has(index) == (reached_from(expected[0][0], others) != expected[0])
   }
 }
 
@@ -36,15 +36,15 @@ test "the proposed readings give a chain, whatever the scores" (
   score: OwnScore,
 ) {
   made = joining_readings(sheet_of(entries))
-    .map(proposal => (Column(proposal.reviewer), Row(proposal.row), score))
+    .map(proposal => (Column(proposal.reviewer), Index(proposal.index), score))
   expect groups(sheet_of(entries + made)).size == min(entries.size, 1)
 }
 
 test "no reading saves more than one proposal, so fewer wouldn't do" (entries: List<Entry>) {
   needed = joining_readings(sheet_of(entries)).size
   for column in 0..6 {
-    for row in 0..8 {
-      extra: List<Entry> = [(column, row, 0)]
+    for index in 0..8 {
+      extra: List<Entry> = [(column, index, 0)]
       expect joining_readings(sheet_of(entries + extra)).size >= needed - 1
     }
   }

@@ -1,8 +1,8 @@
 // Reads the text that a committee types or pastes.
 import unicode
-import ./files { Files }
+import ./files { Files, Line }
 import ./names { name_key, plain_spelling }
-import ./scores { Applicant, OwnSheet, OwnScore, max_applicants, max_reviewers, min_reviewers }
+import ./scores { OwnSheet, OwnScore, max_applicants, max_reviewers, min_reviewers }
 
 pub type Problem =
   | unnamed_reviewer
@@ -116,7 +116,7 @@ fn enter_line(edit files: Files, line: Str, first: FirstLine, earlier: [Str]) fa
   }
 
   // 5. A score that differs from the same reviewer's on an earlier line.
-  files.enter(Applicant { name, scores }) catch clash {
+  files.enter(Line { name, scores }) catch clash {
     fail Problem.two_scores(clash.earlier, clash.later, name, first.reviewers[clash.reviewer])
   }
 }

@@ -1,7 +1,8 @@
 // The tests of how lines are put together are in files.tests, and those of names in names.tests.
 import random { Rng }
-import ./examples { Column, Entry, Row, mistake_in, round_robin, sheet_of, stacked, typed }
+import ./examples { Column, Entry, Index, mistake_in, round_robin, sheet_of, stacked, typed }
 import ./names { respelled }
+import ./scores { Applicant }
 
 // Lines and cells
 
@@ -79,8 +80,8 @@ test "the heading, a reviewer and an applicant may have the same name" {
 }
 
 test "an applicant's line is never taken for the first line" (scores: [OwnScore?; 3]) {
-  line = Applicant { name: "Ann", scores: scores.map(score => score) }
-  sheet = OwnSheet { reviewers: ["Ash", "Birch", "Cedar"], applicants: [line] }
+  file = Applicant { name: "Ann", scores: scores.map(score => score) }
+  sheet = OwnSheet { reviewers: ["Ash", "Birch", "Cedar"], applicants: [file] }
   for separator in [",", "\t"] {
     expect mistake_in(typed(sheet, separator).lines()[1])?.0 == 1
   }
@@ -199,16 +200,16 @@ fn summary_label(edit rng: Rng) -> Text {
 test "a summary is never read as a reviewer or an applicant, wherever it is" (
   entries: List<Entry>,
   column: Column,
-  row: Row,
+  index: Index,
   seed: u32,
 ) {
   var rng = random.new(seed)
   var with_column = sheet_of(entries), with_line = sheet_of(entries)
   with_column.reviewers[column] = summary_label(edit rng)
-  with_line.applicants[row].name = summary_label(edit rng)
+  with_line.applicants[index].name = summary_label(edit rng)
   for separator in [",", "\t"] {
     expect mistake_in(typed(with_column, separator))?.0 == 1
-    expect mistake_in(typed(with_line, separator))?.0 == row + 2
+    expect mistake_in(typed(with_line, separator))?.0 == index + 2
   }
 }
 
@@ -230,7 +231,7 @@ test "a summary is named as one, even where it makes another mistake" {
 test "a summary's label may be the heading of every copy, or part of a longer name" (
   entries: List<Entry>,
   column: Column,
-  row: Row,
+  index: Index,
   seed: u32,
 ) {
   var rng = random.new(seed)
@@ -238,7 +239,7 @@ test "a summary's label may be the heading of every copy, or part of a longer na
   name = ["{label}s", "{label} Lee", "Jo {label}", "{label} score 2", "{label}score"][rng.below(5)]
   var sheet = sheet_of(entries)
   sheet.reviewers[column] = name
-  sheet.applicants[row].name = name
+  sheet.applicants[index].name = name
   found = parse_sheet(stacked(sheet).replace("Name,", "{label},")) else panic("blank")
   expect found.reviewers == sheet.reviewers and found.applicants == sheet.applicants
 }

@@ -66,7 +66,7 @@ fn averages(file: Applicant, fit: Fit) -> Averages {
   }
 }
 
-// Reordering the lines of applicants changes nobody's correction, score, place or mark.
+// Reordering the applicants changes nobody's correction, score, place or mark.
 pub proof fn applicant_order_is_ignored(a: OwnSheet, b: OwnSheet, interviews: Interviews) {
   require a.reviewers == b.reviewers and is_permutation(a.applicants, b.applicants)
   require report_on(a, interviews) returns _ and report_on(b, interviews) returns _

@@ -38,8 +38,9 @@ test "reordering lines and columns changes no correction, score, place or mark" 
 
   // Scores of 0 to 0.03 make many ties, and many figures that end in exactly a half.
   if is_coarse {
-    for row in 0..height {
-      sheet.applicants[row].scores = sheet.applicants[row].scores.map(cell => cell.map(n => n % 4))
+    for index in 0..height {
+      sheet.applicants[index].scores =
+        sheet.applicants[index].scores.map(cell => cell.map(n => n % 4))
     }
   }
 

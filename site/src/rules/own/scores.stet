@@ -1,4 +1,5 @@
-// A real committee's score sheet. A reviewer is known by their column, and a file by its row.
+// A real committee's score sheet, once its lines have been put together. A reviewer is known by
+// their column, and a file by its index in `applicants`, since it may come from several lines.
 
 pub const min_reviewers = 2
 pub const max_reviewers = 12
@@ -7,7 +8,8 @@ pub const max_applicants = 300
 pub type Hundredths = Int
 pub type OwnScore = Hundredths where 0 <= it <= 10_000
 
-// There's a place in `scores` for each reviewer, which is none if they didn't read the file.
+// One person's whole file. There's a place in `scores` for each reviewer, which is none if they
+// didn't read it.
 pub data Applicant { name: Text, scores: List<OwnScore?> } where scores.size <= max_reviewers
 
 // `spread` names the applicants whose scores came from more than one line.
