@@ -3,8 +3,9 @@ import ./chains { are_linked }
 import ./overlaps { gap_is_exact, harshness_gap }
 import ./people { Candidate, Reviewer, reviewer_count, shortlist_size }
 import ./ranking { Method, Standing, corrections, final_score, rank, undoes_gaps }
+import ./rounding { nearest }
 import ./search { Search }
-import ./tenths { Tenths, nearest }
+import ./tenths { Tenths }
 
 part promise
 

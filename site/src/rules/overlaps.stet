@@ -3,8 +3,9 @@
 // whole numbers by eliminating first the merits and then the other reviewers.
 import ./chains { are_linked, share_a_file }
 import ./people { Candidate, Reviewer, candidate_count, reviewer_count }
+import ./rounding { divide_rounded }
 import ./sheet { Score, Sheet }
-import ./tenths { Tenths, divide_rounded }
+import ./tenths { Tenths }
 
 part exact_fit
 

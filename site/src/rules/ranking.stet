@@ -2,8 +2,9 @@
 import ./chains { are_linked }
 import ./overlaps { gap_limit, harshness_gap }
 import ./people { Candidate, Reviewer, candidate_count, candidates, reviewer_count }
+import ./rounding { nearest }
 import ./sheet { Score, Sheet }
-import ./tenths { Tenths, mean, nearest }
+import ./tenths { Tenths, mean }
 
 pub table Method | label: Str {
   raw            | "Raw scores"

@@ -1,5 +1,6 @@
-// The score sheet, which is all that a real committee would see. Every correction is a function of
-// a Sheet, and a Sheet has no merit or harshness in it.
+// The invented search's score sheet, which is all that its committee sees. Each of its corrections
+// is a function of a Sheet, which has no merit or harshness in it. A real committee's is an
+// OwnSheet, in own/scores.stet.
 import ./people { Candidate, Reviewer, candidate_count, candidates, reviewer_count }
 
 // An invented reviewer gives whole points.

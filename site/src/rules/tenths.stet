@@ -1,26 +1,8 @@
-// Averages and estimates are kept in whole tenths of a point, so that files are ranked by exactly
-// the numbers that the page shows.
+// The invented search's averages and estimates are kept in whole tenths of a point, so that its
+// files are ranked by exactly the numbers that the page shows.
+import ./rounding { divide_rounded, nearest }
+
 pub type Tenths = Int
-
-// The whole number nearest to `total / count`. A half goes away from zero, so signs are treated
-// alike.
-pub spec fn nearest(total: Int, count: Int) -> Int {
-  opaque
-
-  claim if count > 0 { 2 * (result * count - total).abs() <= count }
-
-  if count <= 0 { return 0 }
-  size = total.abs() / count + if 2 * (total.abs() % count) >= count { 1 } else { 0 }
-  if total < 0 { -size } else { size }
-}
-
-pub fn divide_rounded(total: Int, count: Int) -> Int {
-  require count > 0
-  claim result == nearest(total, count)
-  claim 2 * (result * count - total).abs() <= count
-
-  (2 * total + if total < 0 { -count } else { count }) / (2 * count)
-}
 
 // Returns none if there are no numbers.
 pub fn mean(numbers: [Tenths]) -> Tenths? {

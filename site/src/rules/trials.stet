@@ -4,9 +4,10 @@ import ./assignment { Assignment }
 import ./outcome { decide }
 import ./people { Candidate, candidate_count, candidates, shortlist_size }
 import ./ranking { Method }
+import ./rounding { divide_rounded }
 import ./search { Search, Taste, max_harshness }
 import ./story
-import ./tenths { Tenths, divide_rounded }
+import ./tenths { Tenths }
 
 // Each committee gets the files in a new order, except that the `kept` best ones stay put.
 pub table Deal | label: Str        | kept: Int {

@@ -1,5 +1,5 @@
 // All that the page says about a real committee's sheet.
-import ../tenths { divide_rounded }
+import ../rounding { divide_rounded }
 import ./fit { Fit, fit_ignores_applicant_order }
 import ./groups { Proposal, groups, joining_readings, thin_links }
 import ./joins { are_all_joined, are_joined, joins_last }
