@@ -1,9 +1,12 @@
 import ../rules/ranking { Method }
+import ./picker { Picker }
 
 pub view MethodPicker(choices: List<Method>, edit method: Method) {
-  <div class="segmented" role="group" aria-label="How to rank the files">
-    for choice in choices {
-      <button aria-pressed={@method == choice} on.click={@method = choice}>{choice.label}</button>
-    }
-  </div>
+  <Picker
+    label="How to rank the files"
+    choices={choices}
+    label_of={choice => choice.label}
+    chosen={@method}
+    on.pick={@method = value}
+  />
 }

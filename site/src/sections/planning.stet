@@ -2,6 +2,7 @@ import ../contest/contest { Cell, committee_count }
 import ../contest/results { Results }
 import ../desk/desk
 import ../parts/lineup { Lineup }
+import ../parts/picker { Picker }
 import ../parts/sliders { TasteSlider }
 import ../rules/plans { Plan }
 import ../rules/story
@@ -42,13 +43,13 @@ view Figure() {
 
   <figure>
     <div class="controls">
-      <div class="segmented" role="group" aria-label="How the files are dealt">
-        for deal in Deal.all {
-          <button aria-pressed={contest.deal == deal} on.click={contest.set_deal(deal)}>
-            {deal.label}
-          </button>
-        }
-      </div>
+      <Picker
+        label="How the files are dealt"
+        choices={Deal.all}
+        label_of={deal => deal.label}
+        chosen={contest.deal}
+        on.pick={contest.set_deal(value)}
+      />
       <TasteSlider taste={contest.taste} on.slide={contest.set_taste(value)}/>
     </div>
     <h3>"How many of the best six are invited, on average"</h3>

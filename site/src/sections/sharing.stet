@@ -5,6 +5,7 @@ import ../desk/links { Links }
 import ../desk/piles { Gesture, Piles }
 import ../desk/tempers { Tempers }
 import ../parts/method_picker { MethodPicker }
+import ../parts/picker { Picker }
 import ../parts/shortlist { Shortlist }
 import ../rules/chains { groups }
 import ../rules/outcome { decide }
@@ -59,13 +60,13 @@ view Figure() {
   <figure id="desk" tabindex="-1">
     <div class="controls">
       <div class="row">
-        <div class="segmented" role="group" aria-label="What dragging does">
-          for choice in Gesture.all {
-            <button aria-pressed={@gesture == choice} on.click={@gesture = choice}>
-              {choice.label}
-            </button>
-          }
-        </div>
+        <Picker
+          label="What dragging does"
+          choices={Gesture.all}
+          label_of={choice => choice.label}
+          chosen={@gesture}
+          on.pick={@gesture = value}
+        />
         <button class="ghost" disabled={not desk.can_undo} on.click={desk.undo()}>
           <Icon name={icons.undo_2}/>"Undo"
         </button>
