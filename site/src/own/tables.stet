@@ -40,14 +40,14 @@ pub view Reviewers(sheet: OwnSheet, corrections: List<Hundredths?>?) {
   </div>
 }
 
-data RankingRow { place: Int, name: Text, mark: Text, score: Text, raw_place: Int, raw: Text }
+data RankingRow { place: Int, name: Text, mark: Mark?, score: Text, raw_place: Int, raw: Text }
 RankingRow is Fields
 
 pub view Ranking(placings: List<Placing>) {
   live rows = placings.map(placing => RankingRow {
     place: placing.place,
     name: placing.averages.name,
-    mark: placing.mark?.label else "",
+    mark: placing.mark,
     score: two_decimals(placing.averages.corrected),
     raw_place: placing.raw_place,
     raw: two_decimals(placing.averages.raw),
@@ -69,8 +69,8 @@ pub view Ranking(placings: List<Placing>) {
       view cell(row, field) {
         if field == "name" {
           <b class="name">{row.name}</b>
-          if not row.mark.is_empty() {
-            " "<span class="mark" class.tied={row.mark == Mark.tied.label}>{row.mark}</span>
+          if row.mark is some(mark) {
+            " "<span class="mark" class.tied={mark is :tied}>{mark.label}</span>
           }
         } else {
           {@table.cell_text(row, field)}
