@@ -24,7 +24,7 @@ pub var was_refused = false
 
 pub live sheet = @search.sheet()
 pub live can_undo = @history.can_undo()
-pub live is_untouched = @search.assignment == story.hidden_harshness().assignment
+pub live is_untouched = @search.assignment == story.first_desk_piles()
 
 // The piles that Undo would bring back, if any.
 spec fn last_step(steps: History<Assignment>) -> Assignment? {
@@ -62,10 +62,10 @@ pub fn undo() {
 
 pub fn start_over() {
   claim @search.is_rearranged(old @search)
-  claim @search.assignment == story.hidden_harshness().assignment
+  claim @search.assignment == story.first_desk_piles()
   claim if @search != old @search { last_step(@history) == old @search.assignment }
 
-  rearrange(story.hidden_harshness().assignment, hint)
+  rearrange(story.first_desk_piles(), hint)
 }
 
 pub fn adopt(plan: Plan) {

@@ -16,7 +16,7 @@ fn readings_of(assignment: Assignment) -> Readings {
     .map(file => Reading { file, reviewer })))
 }
 
-fn first_readings() -> Readings { readings_of(story.hidden_harshness().assignment) }
+fn first_readings() -> Readings { readings_of(story.first_desk_piles()) }
 
 fn Model.files(self, reviewer: Reviewer) -> List<Int> {
   candidates().filter(file => @readings.has(Reading { file, reviewer })).map(file => Int(file))

@@ -27,7 +27,7 @@ fn Plan.shares(self, owner: Reviewer, place: Int, other: Reviewer) -> Bool {
 
 // Applies the plan to the piles that the desk starts with.
 pub fn Plan.assignment(self) -> Assignment {
-  piles = story.hidden_harshness().assignment
+  piles = story.first_desk_piles()
   var shared = copy piles
   for owner in Reviewer.all {
     for place, file in piles.pile(owner) {

@@ -1,5 +1,6 @@
 // The search that the essay tells of. Its numbers are chosen so that the sums come out whole.
 import random { Rng }
+import ./assignment { Assignment }
 import ./people { Candidate, candidate_count, reviewer_count, shortlist_size }
 import ./search { Harshness, Likings, Merit, Search }
 
@@ -48,3 +49,11 @@ pub fn strong_pile(harshness: [Harshness; reviewer_count], stars: Stars) -> Sear
 
 // Stone is the harshest reviewer and has the strongest pile, so her average looks ordinary.
 pub fn hidden_harshness() -> Search { strong_pile(habits, 4) }
+
+// Who reads what at the desk, before the reader changes anything.
+pub fn first_desk_piles() -> Assignment { hidden_harshness().assignment }
+
+// The order of merit and the best six, which are the same whoever reads the files, however harshly.
+pub fn by_merit() -> List<Candidate> { even_piles(habits).by_merit() }
+
+pub fn deserving() -> List<Candidate> { even_piles(habits).deserving() }

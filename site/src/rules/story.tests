@@ -16,6 +16,7 @@ test "Stone's pile has as many of the best as were asked for" {
   expect search.assignment.pile(:stone).count(file => merits[file] >= 65) == stars
   expect Reviewer.all.all(reviewer => search.assignment.pile(reviewer).size == 6)
   expect search.merits == merits
+  expect search.by_merit() == by_merit() and search.deserving() == deserving()
 }
 
 test "the sheet has each file's merit less its reader's harshness" {

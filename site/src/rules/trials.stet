@@ -78,13 +78,13 @@ fn round_inside(total: Int, count: Int, top: Int) -> Int {
 
 // How many of the best six a committee invited, on average.
 pub fn Tally.found(self) -> Tenths {
-  spec best = story.hidden_harshness().deserving()
+  spec best = story.deserving()
   claim (result * @committees - 10 * best.sum(file => @interviews[file])).abs() < @committees
 
   // A plan gets full marks just when no committee passed over any of them.
   claim (result == 10 * shortlist_size) == every file in best { @interviews[file] == @committees }
 
-  deserving = story.hidden_harshness().deserving()
+  deserving = story.deserving()
   proof full_sum(deserving, @interviews, @committees)
   round_inside(10 * deserving.sum(file => @interviews[file]), @committees, 10 * shortlist_size)
 }

@@ -20,7 +20,7 @@ pub view Merit() {
     <figure>
       <h3>"Hidden merit"</h3>
       <Lineup
-        by_merit={story.even_piles(story.habits).by_merit()}
+        by_merit={story.by_merit()}
         amounts={story.merits}
         tallest={75}
         unit=""

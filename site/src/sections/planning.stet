@@ -77,7 +77,7 @@ view Chances(cell: Cell) {
   </div>
   if contest.tally(cell) is some(tally) {
     <Lineup
-      by_merit={story.hidden_harshness().by_merit()}
+      by_merit={story.by_merit()}
       amounts={tally.chances()}
       tallest={100}
       unit="%"
