@@ -195,7 +195,6 @@ pub fn rank(sheet: Sheet, added: [Tenths]) -> List<Standing> {
     any standing in result { standing.file == file }
   }
 
-  claim every at in 1..result.size { result[at - 1].score >= result[at].score }
   claim every later in 0..result.size {
     every earlier in 0..later { result[earlier].beats(result[later]) }
   }

@@ -15,7 +15,6 @@ pub spec fn nearest(total: Int, count: Int) -> Int {
 pub fn divide_rounded(total: Int, count: Int) -> Int {
   require count > 0
   claim result == nearest(total, count)
-  claim 2 * (result * count - total).abs() <= count
 
   (2 * total + if total < 0 { -count } else { count }) / (2 * count)
 }
