@@ -16,10 +16,13 @@ pub data Standing { key file: Candidate, score: Tenths }
 
 pub fn average(scores: [Score]) -> Tenths? {
   claim (result is none) == scores.is_empty()
-  claim if result is some(middle) { 0 <= middle <= 1000 }
   claim if result is some(middle) {
     middle == nearest(10 * scores.sum(score => Int(score)), scores.size)
   }
+
+  // This follows, but without it the proof that `leveling_corrections` are in range is a long
+  // search.
+  claim if result is some(middle) { 0 <= middle <= 1000 }
 
   mean(scores.map(score => 10 * score))
 }
