@@ -76,8 +76,8 @@ way of shared files.
 - **One file for each name.** An applicant's lines make one file, with every score from those lines
   and no others. It's shown as first spelled, and counts once toward the 300. Two people may share a
   name, so "On more than one line" lists everyone who has a score on two lines, even the same score.
-- **No second score.** A line is refused just when it gives an applicant a different score than an
-  earlier line did from the same reviewer, and the message gives both. The same score counts once.
+- **No second score.** A line is refused for a second score just when an earlier line with that name
+  has a different one from the same reviewer. The message gives both. The same score counts once.
 - **Averages and totals.** These would fake a chain, so a reviewer or an applicant is refused if
   named Average, Avg, Mean, Median or Total, alone or followed by "score", whatever the capitals.
   *The limit:* under any other name, such as "Overall" or "Avg.", they count as scores. So do a
@@ -106,8 +106,8 @@ way of shared files.
   in 1, 1, 3. There can be 1 to 30 interviews. Everyone whose place is within them is marked
   "Interview", unless their tie has more people than there are interviews left. Then they're all
   "Tied at the line", so no more people are marked "Interview" than there are interviews.
-- **The alphabet.** It orders lists and ties, but never settles a place or a mark. It ignores
-  capitals and accents, puts A2 before A10, and is the same in every language.
+- **The alphabet.** It orders ties and lists of applicants, but never settles a place or a mark. It
+  ignores capitals and accents, puts A2 before A10, and is the same in every language.
 - **Speed.** Twelve full copies should be answered within a second.
 
 "Separators", "Names", "Chains" and "No chain" must always hold, within their limits, and so must

@@ -52,6 +52,8 @@ pub fn parse_sheet(text: Str) -> OwnSheet? fails Mistake {
 }
 
 fn parse_first_line(line: Str) -> FirstLine fails Problem {
+  require not is_blank(line, separator_in(line))
+
   separator = separator_in(line)
   cells = cells_of(line, separator)
   reviewers = cells[1..]
@@ -90,8 +92,8 @@ fn enter_line(edit files: Files, line: Str, first: FirstLine, earlier: [Str]) fa
   // it's skipped before that's taken for a name.
   if first.is_repeated_by(cells) { return }
 
-  // 2. A missing name. After one full copy, the line is a 301st applicant whatever it's named. Once
-  // anything has been repeated, the sheet is a stack, and the line may be for one of the 300.
+  // 2. A missing name. If every line so far has been a new applicant's, so is this taken to be, and
+  // after 300 a name wouldn't mend it. Once anything has been repeated, it may be for one of them.
   if cells[0].is_empty() {
     if is_one_full_copy(earlier, first.separator, files) { fail Problem.too_many_applicants }
     fail Problem.unnamed_applicant
